@@ -24,7 +24,7 @@ pub const their_goal = Zone { file: 3, row: 8 }
 pub fn Zone.flipped(self) -> Zone { Zone { file: 6 - @file, row: 9 - @row } }
 
 // Counts a diagonal move as one.
-pub fn Zone.distance(self, other: Zone) -> Int {
+pub fn Zone.distance(self, other: Zone) -> Size {
   max((@file - other.file).abs(), (@row - other.row).abs())
 }
 
