@@ -1,0 +1,69 @@
+// Judges a shot. Defenders block it just as they cut out a pass, and the keeper faces what's left.
+import ./court { Zone }
+import ./passing { Roll, Threat, skill }
+import ./pattern { Role }
+import ./plan { Percent }
+import ./positions { Seen }
+import ./squad { Shirt, ratings }
+
+pub type Kick = open_play | free_kick | penalty | ten_metres
+pub type Finish = goal | blocked | saved | wide
+
+// The lowest rolls go to the threats, and the next ones are goals.
+pub data Shot {
+  by: Role,
+  kick: Kick,
+  threats: List<Threat>,
+  goal_chance: Percent,
+  roll: Roll,
+  outcome: Finish,
+  taken_by: Shirt?,
+}
+
+// How often an ordinary player scores from here, with only the keeper to beat.
+fn open_chance(zone: Zone) -> Percent {
+  from_centre: Percent = match zone.row {
+    8 => 46
+    7 => 36
+    6 => 22
+    5 => 8
+    else => 1
+  }
+
+  match zone.file {
+    3 => from_centre
+    2 | 4 => from_centre * 4 / 5
+    else => from_centre * 2 / 5
+  }
+}
+
+pub fn judge(shooter: Seen, kick: Kick, defenders: [Seen], roll: Roll) -> Shot {
+  shooting = skill(ratings(shooter.shirt).shooting, shooter)
+  is_unopposed = kick is :penalty | :ten_metres
+  blockers = defenders.filter(defender => not is_unopposed and defender.role != :keeper)
+  threats = passing.threats(shooter.zone, court.their_goal, shooting, blockers)
+  blocked = min(threats.sum(threat => Int(threat.chance)), 100)
+
+  usual = match kick {
+    :penalty => 70
+    :ten_metres => 40
+    :open_play | :free_kick => {
+      is_hurried = blockers.any(defender => defender.zone == shooter.zone)
+      open_chance(shooter.zone) / if is_hurried { 3 } else { 1 }
+    }
+  }
+
+  goal_chance = Percent(usual * (50 + shooting) / 120 * (100 - blocked) / 100)
+  taken_by = passing.taker(threats, roll)
+  outcome: Finish = if taken_by is not none {
+    :blocked
+  } else if roll < blocked + goal_chance {
+    :goal
+  } else if roll % 2 == 0 {
+    :saved
+  } else {
+    :wide
+  }
+
+  Shot { by: shooter.role, kick, threats, goal_chance, roll, outcome, taken_by }
+}
