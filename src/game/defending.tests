@@ -1,0 +1,42 @@
+import ./positions { Side, fresh }
+import ./plan { Percent }
+
+// Where the defenders go, in order of shirt, when the attacking left has the ball in this zone.
+// Their posts are c7, d6, b6 and c4.
+fn next_zones(ball: Str, press: Trigger?, energy: Percent = 100) -> Text {
+  holder = fresh(3, :left, ball)
+  attackers = [fresh(2, :fixo, "c2"), holder, fresh(4, :right, "e3"), fresh(5, :pivot, "c6")]
+  defenders = [
+    fresh(1, :keeper, "c8"),
+    fresh(2, :fixo, "c7"),
+    fresh(3, :left, "d6"),
+    fresh(4, :right, "b6"),
+    fresh(5, :pivot, "c4"),
+  ]
+
+  positions = Positions {
+    attack: Side { allowed: 5, players: attackers },
+    defence: Side { allowed: 5, players: defenders.map(player => Seen { ..player, energy }) },
+  }
+
+  next = moves(positions, holder, plan.house_plan().posts, press)
+  next.sorted_by(move => move.0).map(move => "{move.1}").join(" ")
+}
+
+test "without a press they mark near their posts, and leave a harmless ball alone" {
+  expect next_zones("a2", none) == "c6 c6 c6 b4"
+}
+
+test "the nearest goes to a ball that's near the goal, and the others drop back" {
+  expect next_zones("a7", none) == "c6 c6 a7 c5"
+}
+
+test "in a press the nearest sprints to the ball, unless she's exhausted" {
+  expect next_zones("a2", Trigger { on: :back_pass }).ends_with("a2")
+  expect next_zones("a2", Trigger { on: :back_pass }, energy: 34).ends_with("b3")
+}
+
+test "a second player closes the lane that the trigger names" {
+  expect next_zones("a2", Trigger { on: :back_pass, cut: :pivot }).contains("b4")
+  expect not next_zones("a2", Trigger { on: :back_pass }).contains("b4")
+}
