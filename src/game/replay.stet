@@ -1,0 +1,113 @@
+// The record of a match. It has only what a spectator would have seen, and nothing of the plans.
+import json { Json }
+import ./court { Zone }
+import ./passing { Pass }
+import ./pattern { Role, Step }
+import ./plan { Cue }
+import ./positions { Positions }
+import ./shooting { Shot }
+import ./squad { MatchTime, Shirt, Squad }
+import ./tackling { Card }
+
+pub type End = home | away
+
+pub fn End.other(self) -> End {
+  if self == :home { :away } else { :home }
+}
+
+pub data Move { by: Role, from: Zone, to: Zone }
+pub data Press { on: Cue }
+pub data Tackle { shirt: Shirt }
+pub data Foul { shirt: Shirt, team_fouls: Int, card: Card? }
+
+// With nobody going off, she fills the gap that a sending-off left.
+pub data Substitution { team: End, off: Shirt?, on: Shirt }
+
+pub type Action =
+  | pass(Pass)
+  | run(Move)
+  | carry(Move)
+  | shot(Shot)
+  | press(Press)
+  | tackle(Tackle)
+  | foul(Foul)
+  | substitution(Substitution)
+
+pub Action is Json { tag = :member("type") }
+
+// The positions are from just before a kick or a challenge, and just after a move or a
+// substitution.
+pub data Event { second: MatchTime, action: Action, positions: Positions }
+
+// A `pattern` had all its steps carried out, and a `broken_off` one had just its first few.
+// Everything else is `build_up`.
+pub type Kind = build_up | pattern | broken_off
+
+// A stretch of one team's possession.
+pub data Play { attacking: End, kind: Kind, events: List<Event> }
+
+pub data Replay { plays: List<Play> }
+
+pub Replay is Json
+
+pub fn Action.step(self) -> Step? {
+  match self {
+    :pass(pass) => :pass(pass.from, pass.to)
+    :run(move) => :run(move.by, move.to)
+    :carry(move) => :carry(move.by, move.to)
+    :shot(shot) => :shoot(shot.by)
+    :press(_) | :tackle(_) | :foul(_) | :substitution(_) => none
+  }
+}
+
+pub fn steps_in(events: [Event]) -> List<Step> { events.filter_map(event => event.action.step()) }
+
+pub fn Action.is_goal(self) -> Bool { self is :shot(shot) and shot.outcome == :goal }
+
+pub fn Replay.goals(self, end: End) -> Int {
+  @plays
+    .filter(play => play.attacking == end)
+    .sum(play => play.events.count(event => event.action.is_goal()))
+}
+
+// Writes a replay as the match goes on. Its fields are private, so that every event goes through
+// `note`.
+pub type Recorder { plays: List<Play>, events: List<Event> }
+
+pub fn Recorder.new() -> Recorder { Recorder { plays: [], events: [] } }
+
+// The squads are here for the proof, which every caller has to give: the event shows where their
+// players really stand, and a pass was judged from just those positions.
+pub fn Recorder.note(edit self, take event: Event, _attack: Squad, _defence: Squad) {
+  proved require positions.shows(event.positions.attack, _attack, false)
+  proved require positions.shows(event.positions.defence, _defence, true)
+  proved require if event.action is :pass(pass) { is_judged_from(pass, event.positions) }
+
+  @events.push(event)
+}
+
+spec fn is_judged_from(pass: Pass, seen: Positions) -> Bool {
+  seen.attack.in_role(pass.from) is some(passer)
+    and seen.attack.in_role(pass.to) is some(receiver)
+    and passing.is_fair(pass, passer.zone, receiver.zone, seen.defence.players)
+}
+
+// Ends a play. `intended` is the pattern that the team was trying, if any, and what kind of play it
+// was goes by what they really did.
+pub fn Recorder.end_play(edit self, attacking: End, intended: [Step]? = none) {
+  if @events.is_empty() { return }
+  events = replace(edit @events, [])
+  kind: Kind = if intended is some(steps) { kind_of(events, steps) } else { :build_up }
+  @plays.push(Play { attacking, kind, events })
+}
+
+fn kind_of(events: [Event], intended: [Step]) -> Kind {
+  done = steps_in(events)
+  if done.is_empty() { :build_up } else if done == intended { :pattern } else { :broken_off }
+}
+
+pub fn Recorder.finish(take self) -> Replay {
+  require @events.is_empty()
+
+  Replay { plays: take @plays }
+}
