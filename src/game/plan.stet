@@ -69,3 +69,16 @@ const house_plan_json: [u8] = embed "house_plan.json"
 pub fn Plan.trigger_for(self, cues: [Cue], ball: Zone) -> Trigger? {
   @press.first_where(trigger => cues.has(trigger.on) and ball.row <= trigger.up_to_row)
 }
+
+pub fn cues_of_pass(receiver: Role, is_backward: Bool) -> List<Cue> {
+  var cues: List<Cue> = match receiver {
+    :keeper => []
+    :fixo => [:pass_to_fixo]
+    :left => [:pass_to_left]
+    :right => [:pass_to_right]
+    :pivot => [:pass_to_pivot]
+  }
+
+  if is_backward { cues.push(:back_pass) }
+  cues
+}

@@ -64,3 +64,12 @@ fn Team.freshest_on_bench(self, shirts: [Shirt]) -> Shirt? {
   benched = shirts.filter(shirt => @squad.player(shirt).place is :bench)
   benched.max_by(shirt => @squad.player(shirt).energy)
 }
+
+// Everyone goes to her defending zone for a kick-off, or as near as she can in her own half.
+pub fn Team.line_up(edit self) {
+  for role in @roles_on_court() {
+    (shirt, _) = @squad.in_role(role) else panic("she's on court")
+    post = @plan.posts.of_role(role) else panic("an outfield role has a post")
+    @squad.walk(shirt, Zone { file: post.defend.file, row: min(post.defend.row, 4) })
+  }
+}

@@ -1,0 +1,390 @@
+// Plays a match, one three-second beat at a time. The same plans and seed give the same replay.
+import random
+import ./court { Zone }
+import ./passing { Roll }
+import ./pattern { Pattern, Role, Step }
+import ./plan { Cue, Plan, Trigger }
+import ./positions { Positions, Seen }
+import ./replay { Action, Event, Foul, Move, Press, Recorder, Replay, Tackle }
+import ./shooting { Kick }
+import ./squad { MatchTime, Shirt }
+import ./team { Team }
+import ./defending
+import ./tackling
+
+const beat_seconds = 3
+const half_seconds = 1200
+const press_seconds = 12
+const half_time_rest = 2500
+
+// A team this small stops tackling, so that no card can leave it with too few to play on.
+const fewest_players = 3
+
+const centre_spot = Zone { file: 3, row: 4 }
+const penalty_spot = Zone { file: 3, row: 7 }
+const ten_metre_spot = Zone { file: 3, row: 6 }
+
+// What ends an attack. Each action fails with one, and `resume` then carries on from it.
+type Stop =
+  | lost(Shirt)  // to this defender, with the ball still in play
+  | out(Zone)
+  | wide
+  | goal
+  | foul(Kick)
+  | buzzer
+
+// How the next attack begins.
+type Start = settled | counter | kick(Kick)
+
+type Match {
+  attack: Team,
+  defence: Team,
+  dice: random.Rng,
+  recorder: Recorder,
+  holder: Role = :keeper,         // the attacker who has the ball
+  press: (Trigger, Int)? = none,  // what the defence is acting on, and until when
+  clock: MatchTime = 0,
+  half_ends: MatchTime = 0,
+}
+
+pub fn play(home: Plan, away: Plan, seed: u64) -> Replay {
+  var game = Match {
+    attack: Team.new(:home, home),
+    defence: Team.new(:away, away),
+    dice: random.new(seed),
+    recorder: Recorder.new(),
+  }
+
+  game.play_half()
+  game.half_time()
+  game.play_half()
+  (take game.recorder).finish()
+}
+
+fn Match.play_half(edit self) {
+  @half_ends = @clock + half_seconds
+  var start = @kick_off()
+  loop {
+    var stop: Stop? = none
+    @build_attack(start) catch reason { stop = reason }
+    @recorder.end_play(@attack.end)
+    start = if stop is some(reason) { @resume(reason) else return } else { :settled }
+  }
+}
+
+fn Match.half_time(edit self) {
+  if @attack.end == :home { @change_possession() }
+  @attack.fouls = 0
+  @defence.fouls = 0
+  for shirt in 1..=9 {
+    @attack.squad.recover(shirt, half_time_rest)
+    @defence.squad.recover(shirt, half_time_rest)
+  }
+}
+
+// Attacks
+
+// Returns if the team still has the ball at the end.
+fn Match.build_attack(edit self, start: Start) {
+  if start is :kick(kick) { @shoot(kick) }
+  if start is :counter and @attack.choose_pattern(true, edit @dice) is some(counter) {
+    return @play_pattern(counter)
+  }
+
+  @take_shape()
+  chosen = @attack.choose_pattern(false, edit @dice) else return @improvise()
+  @play_pattern(chosen)
+}
+
+// Everyone jogs to her attacking zone. It takes at least a beat.
+fn Match.take_shape(edit self) {
+  loop {
+    var is_ready = true
+    for role in @attack.roles_on_court() {
+      post = @attack.plan.posts.of_role(role) else panic("an outfield role has a post")
+      if not @advance(role, post.attack, 1) { is_ready = false }
+    }
+
+    @move_defenders()
+    @end_beat()
+    if is_ready { return }
+  }
+}
+
+fn Match.play_pattern(edit self, chosen: Pattern) {
+  if @holder != chosen.starter() { @pass(chosen.starter()) }
+  @recorder.end_play(@attack.end)
+
+  for step in chosen.steps {
+    @perform(step) catch stop {
+      @recorder.end_play(@attack.end, chosen.steps)
+      fail stop
+    }
+  }
+
+  @recorder.end_play(@attack.end, chosen.steps)
+}
+
+// With no pattern that its players can run, a team just goes for goal.
+fn Match.improvise(edit self) {
+  if @holder == :keeper { @pass(@attack.roles_on_court()[0]) }
+  @carry(ten_metre_spot)
+  @shoot(:open_play)
+}
+
+fn Match.perform(edit self, step: Step) {
+  match step {
+    :pass(_, receiver) => @pass(receiver)
+    :run(runner, zone) => @run(runner, zone)
+    :carry(_, zone) => @carry(zone)
+    :shoot(_) => @shoot(:open_play)
+  }
+}
+
+// Actions
+
+fn Match.pass(edit self, to: Role) {
+  roll = @roll()
+  seen = @positions()
+  passer = seen.attack.in_role(@holder) else panic("the ball is with a player on court")
+  receiver = seen.attack.in_role(to) else panic("a pass is to a player on court")
+  pass = passing.judge(passer, receiver, seen.defence.players, roll)
+  event = Event { second: @clock, action: :pass(pass), positions: seen }
+  @recorder.note(event, @attack.squad, @defence.squad)
+
+  if pass.outcome != :completed {
+    @advance_clock()
+    fail if pass.taken_by is some(shirt) { Stop.lost(shirt) } else { Stop.out(receiver.zone) }
+  }
+
+  @holder = to
+  @consider_press(plan.cues_of_pass(to, is_backward: receiver.zone.row < passer.zone.row))
+  @move_defenders()
+  @end_beat()
+}
+
+// The defenders move first, so a runner is always a beat ahead of her marker.
+fn Match.run(edit self, runner: Role, to: Zone) {
+  from = @attacker(runner).zone
+  loop {
+    @move_defenders()
+    has_arrived = @advance(runner, to, defending.sprint_reach(@attacker(runner)))
+    if has_arrived { @note(:run(Move { by: runner, from, to })) }
+    @end_beat()
+    if has_arrived { return }
+  }
+}
+
+fn Match.carry(edit self, to: Zone) {
+  from = @attacker(@holder).zone
+  loop {
+    has_arrived = @advance(@holder, to, 1)
+    if has_arrived { @note(:carry(Move { by: @holder, from, to })) }
+    @move_defenders()
+    @end_beat()
+    if has_arrived { return }
+  }
+}
+
+// A shot always ends the attack.
+fn Match.shoot(edit self, kick: Kick) {
+  roll = @roll()
+  shot = shooting.judge(@attacker(@holder), kick, @positions().defence.players, roll)
+  @note(:shot(shot))
+  @advance_clock()
+  fail match shot.outcome {
+    :goal => Stop.goal
+    :wide => Stop.wide
+    :saved => Stop.lost(1)
+    :blocked => Stop.lost(shot.taken_by else panic("someone blocks a blocked shot"))
+  }
+}
+
+// Moves an attacker toward a zone, and returns whether she's there.
+fn Match.advance(edit self, role: Role, target: Zone, reach: u8) -> Bool {
+  player = @attacker(role)
+  next = player.zone.toward(target, reach)
+  @attack.squad.move(player.shirt, next)
+  next == target
+}
+
+// The defence
+
+fn Match.consider_press(edit self, cues: [Cue]) {
+  if @active_press() is not none { return }
+  trigger = @defence.plan.trigger_for(cues, @attacker(@holder).zone.flipped()) else return
+  @press = (trigger, @clock + press_seconds)
+  @note(:press(Press { on: trigger.on }))
+}
+
+fn Match.active_press(self) -> Trigger? {
+  (trigger, until) = try @press
+  if @clock < until { trigger } else { none }
+}
+
+fn Match.move_defenders(edit self) {
+  moves = defending.moves(@positions(), @attacker(@holder), @defence.plan.posts, @active_press())
+  for (shirt, zone) in moves { @defence.squad.move(shirt, zone.flipped()) }
+}
+
+// Each defender in the ball's zone may challenge for it. Nobody tackles the keeper.
+fn Match.challenge(edit self) {
+  if @holder == :keeper or @defence.squad.count_on_court() <= fewest_players { return }
+  holder = @attacker(@holder)
+  is_pressing = @active_press() is not none
+  for defender in @positions().defence.players.filter(player => player.zone == holder.zone) {
+    if defender.role == :keeper { continue }
+    match tackling.judge(defender, holder, @defence.plan.tackling, is_pressing, @roll()) {
+      :evaded => {}
+      :won => {
+        @note(:tackle(Tackle { shirt: defender.shirt }))
+        fail Stop.lost(defender.shirt)
+      }
+      :foul => {
+        @whistle(defender.shirt)
+        fail Stop.foul(tackling.award(holder.zone, @defence.fouls))
+      }
+    }
+  }
+}
+
+fn Match.whistle(edit self, shirt: Shirt) {
+  @defence.fouls += 1
+  card = tackling.card(@defence.plan.tackling, @defence.squad.player(shirt).is_booked, @roll())
+  @note(:foul(Foul { shirt, team_fouls: @defence.fouls, card }))
+  match card {
+    none => {}
+    some(:yellow) => @defence.squad.book(shirt)
+    some(:second_yellow | :red) => @defence.squad.send_off(shirt, @clock)
+  }
+}
+
+// The clock
+
+fn Match.end_beat(edit self) {
+  @advance_clock()
+  if @clock >= @half_ends { fail Stop.buzzer }
+  @fill_gaps()
+  @challenge()
+}
+
+fn Match.advance_clock(edit self) {
+  @clock += beat_seconds
+  @attack.squad.spend(beat_seconds)
+  @defence.squad.spend(beat_seconds)
+}
+
+fn Match.fill_gaps(edit self) {
+  @attack.squad.serve_penalties(@clock)
+  @defence.squad.serve_penalties(@clock)
+  while @attack.fill_gap(@clock) is some(change) { @note(:substitution(change)) }
+  while @defence.fill_gap(@clock) is some(change) { @note(:substitution(change)) }
+}
+
+// Restarts
+
+// Returns none if the half is over.
+fn Match.resume(edit self, stop: Stop) -> Start? {
+  if stop is :goal { @defence.squad.concede(@attack.squad.count_on_court()) }
+  if @clock >= @half_ends { return none }
+
+  match stop {
+    :buzzer => none
+    :lost(shirt) => @turn_over(shirt)
+    :out(zone) => @kick_in(zone.flipped())
+    :foul(kick) => @set_piece(kick)
+    :wide => {
+      @change_possession()
+      @stop_play()
+      :settled
+    }
+    :goal => {
+      @change_possession()
+      @kick_off()
+    }
+  }
+}
+
+// The other team's keeper has the ball after this.
+fn Match.change_possession(edit self) {
+  swap(edit @attack, edit @defence)
+  @holder = :keeper
+  @press = none
+}
+
+fn Match.turn_over(edit self, winner: Shirt) -> Start {
+  @change_possession()
+  :on_court(role, _) = @attack.squad.player(winner).place else panic("she won the ball on court")
+  @holder = role
+  @consider_press([:turnover])
+  :counter
+}
+
+// The ball went out near this zone, which has the name that the team taking the kick gives it.
+fn Match.kick_in(edit self, near: Zone) -> Start {
+  @change_possession()
+  @bring_ball_to(Zone { file: if near.file <= 3 { 1 } else { 5 }, row: near.row })
+  @stop_play()
+  :settled
+}
+
+fn Match.kick_off(edit self) -> Start {
+  @attack.line_up()
+  @defence.line_up()
+  @bring_ball_to(centre_spot)
+  @stop_play()
+  :settled
+}
+
+// The player who was fouled takes the kick, or her substitute does.
+fn Match.set_piece(edit self, kick: Kick) -> Start {
+  taker = @attacker(@holder)
+  spot = match kick {
+    :penalty => penalty_spot
+    :ten_metres => ten_metre_spot
+    :free_kick | :open_play => taker.zone
+  }
+
+  @attack.squad.walk(taker.shirt, spot)
+  for defender in @positions().defence.players.filter(player => player.zone == spot) {
+    @defence.squad.walk(defender.shirt, spot.toward(court.their_goal, 1).flipped())
+  }
+
+  @stop_play()
+  if spot.row >= ten_metre_spot.row { :kick(kick) } else { :settled }
+}
+
+// The nearest outfield attacker walks over to restart play.
+fn Match.bring_ball_to(edit self, spot: Zone) {
+  outfield = @positions().attack.players.filter(player => player.role != :keeper)
+  taker = defending.nearest(outfield, spot) else panic("a team always has outfield players")
+  @attack.squad.walk(taker.shirt, spot)
+  @holder = taker.role
+}
+
+// The ball is dead, which ends any press, and lets both teams rotate.
+fn Match.stop_play(edit self) {
+  @press = none
+  @fill_gaps()
+  for role in pattern.outfield {
+    if @attack.rotate(role, @clock) is some(change) { @note(:substitution(change)) }
+    if @defence.rotate(role, @clock) is some(change) { @note(:substitution(change)) }
+  }
+}
+
+// Helpers
+
+fn Match.positions(self) -> Positions { Positions.new(@attack.squad, @defence.squad, @clock) }
+
+fn Match.attacker(self, role: Role) -> Seen {
+  @positions().attack.in_role(role) else panic("only a player on court acts")
+}
+
+fn Match.roll(edit self) -> Roll { Roll(@dice.below(100)) }
+
+fn Match.note(edit self, take action: Action) {
+  proved require action is not :pass(_)
+
+  event = Event { second: @clock, action, positions: @positions() }
+  @recorder.note(event, @attack.squad, @defence.squad)
+}
