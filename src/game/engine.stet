@@ -15,6 +15,7 @@ import ./tackling
 const beat_seconds = 3
 const half_seconds = 1200
 const press_seconds = 12
+const press_effort = 60  // for each defender, in each beat of a press
 const half_time_rest = 2500
 
 // A team this small stops tackling, so that no card can leave it with too few to play on.
@@ -163,13 +164,16 @@ fn Match.pass(edit self, to: Role) {
   @end_beat()
 }
 
-// The defenders move first, so a runner is always a beat ahead of her marker.
+// The defenders move first, so a runner is a beat ahead of her marker, unless their press has
+// singled her out.
 fn Match.run(edit self, runner: Role, to: Zone) {
   from = @attacker(runner).zone
   loop {
-    @move_defenders()
+    is_expected = @active_press() is some(trigger) and trigger.cut == runner
+    if not is_expected { @move_defenders() }
     has_arrived = @advance(runner, to, defending.sprint_reach(@attacker(runner)))
     if has_arrived { @note(:run(Move { by: runner, from, to })) }
+    if is_expected { @move_defenders() }
     @end_beat()
     if has_arrived { return }
   }
@@ -224,7 +228,10 @@ fn Match.active_press(self) -> Trigger? {
 
 fn Match.move_defenders(edit self) {
   moves = defending.moves(@positions(), @attacker(@holder), @defence.plan.posts, @active_press())
-  for (shirt, zone) in moves { @defence.squad.move(shirt, zone.flipped()) }
+  for (shirt, zone) in moves {
+    @defence.squad.move(shirt, zone.flipped())
+    if @active_press() is not none { @defence.squad.tire(shirt, press_effort) }
+  }
 }
 
 // Each defender in the ball's zone may challenge for it. Nobody tackles the keeper.
@@ -317,7 +324,7 @@ fn Match.turn_over(edit self, winner: Shirt) -> Start {
   :on_court(role, _) = @attack.squad.player(winner).place else panic("she won the ball on court")
   @holder = role
   @consider_press([:turnover])
-  :counter
+  if role == :keeper { :settled } else { :counter }
 }
 
 // The ball went out near this zone, which has the name that the team taking the kick gives it.

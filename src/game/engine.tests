@@ -15,3 +15,25 @@ test "each team kicks off a half, and play goes on for forty minutes" {
   expect played.plays[0].attacking == :home and second_half?.attacking == :away
   expect events_of(played).last() is some(last) and 2370 <= last.second < 2400
 }
+
+// The home team's goals less the away team's, over sixty matches.
+fn margin(home: Plan, away: Plan) -> Int {
+  var total = 0
+  for seed in 0..60 {
+    played = play(home, away, u64(seed))
+    total += played.goals(:home) - played.goals(:away)
+  }
+
+  total
+}
+
+test "a coach who reads a predictable rival correctly beats one who guesses wrong" {
+  predictable = Plan { ..house_plan(), patterns: [house_plan().patterns[0]] }
+  right = Plan { ..house_plan(), press: [Trigger { on: :pass_to_left, cut: :pivot }] }
+  wrong = Plan { ..house_plan(), press: [Trigger { on: :pass_to_left, cut: :right }] }
+  expect margin(right, predictable) > margin(wrong, predictable) + 60
+}
+
+test "a team that never rotates loses" {
+  expect margin(Plan { ..house_plan(), rotate_below: 0 }, house_plan()) < -60
+}

@@ -38,8 +38,8 @@ pub fn contest(chance: Percent, defender: Seen, opposing_skill: Percent) -> Perc
 }
 
 table usual_chance(cover: Cover) -> Percent {
-  :in_lane     => 35
-  :on_target   => 14
+  :in_lane     => 45
+  :on_target   => 12
   :on_ball     => 6
   :beside_lane => 5
 }

@@ -15,20 +15,20 @@ test "an open lane is never intercepted" {
 
 test "the nearer a defender is to the lane, the more she takes" {
   expect ["c4", "c6", "c2", "d4"].map(at => rolls_ending(:intercepted, [fresh(6, :fixo, at)]))
-    == [35, 14, 6, 5]
+    == [45, 12, 6, 5]
 }
 
 test "a tired passer loses more, and a tired defender takes less" {
   defender = fresh(6, :fixo, "c4")
-  expect rolls_ending(:intercepted, [defender], form: 50) == 50
+  expect rolls_ending(:intercepted, [defender], form: 50) == 65
   expect rolls_ending(:stray, [], form: 50) == 9
-  expect rolls_ending(:intercepted, [Seen { ..defender, form: 50 }]) == 24
+  expect rolls_ending(:intercepted, [Seen { ..defender, form: 50 }]) == 31
 }
 
 test "each defender has her own share of the rolls, and a wall stops everything" {
   wall = [fresh(6, :fixo, "c3"), fresh(2, :left, "c4"), fresh(8, :right, "c5")]
   (passer, receiver) = (fresh(2, :fixo, "c2"), fresh(5, :pivot, "c6"))
-  rolls: List<Roll> = [0, 34, 35, 71, 72, 99]
+  rolls: List<Roll> = [0, 44, 45, 92, 93, 99]
   expect rolls.map(roll => judge(passer, receiver, wall, roll).taken_by else 0)
     == [6, 6, 2, 2, 8, 8]
 }

@@ -23,10 +23,10 @@ pub data Shot {
 // How often an ordinary player scores from here, with only the keeper to beat.
 fn open_chance(zone: Zone) -> Percent {
   from_centre: Percent = match zone.row {
-    8 => 46
-    7 => 36
-    6 => 22
-    5 => 8
+    8 => 55
+    7 => 48
+    6 => 30
+    5 => 10
     else => 1
   }
 

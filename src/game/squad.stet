@@ -28,7 +28,7 @@ pub const full_energy = 10_000
 pub type Energy = Int where 0 <= it <= full_energy
 
 pub const penalty_seconds = 120
-const warm_up_seconds = 45
+const warm_up_seconds = 90
 
 pub type Place = bench | on_court(Role, Zone) | sent_off
 
@@ -127,7 +127,7 @@ pub fn Squad.walk(edit self, shirt: Shirt, to: Zone) {
   @players[shirt - 1].place = :on_court(role, to)
 }
 
-fn Squad.tire(edit self, shirt: Shirt, effort: Size) {
+pub fn Squad.tire(edit self, shirt: Shirt, effort: Size) {
   spent = effort * (170 - ratings(shirt).stamina) / 100
   @players[shirt - 1].energy = max(@player(shirt).energy - spent, 0)
 }

@@ -12,7 +12,7 @@ test "a substitute takes her teammate's place, and is cold at first" {
   var squad = starters()
   squad.substitute(5, 9, 100)
   expect squad.count_on_court() == 5 and squad.in_role(:pivot) == (9, zone("c5"))
-  expect squad.player(9).form(144) == 80 and squad.player(9).form(145) == 100
+  expect squad.player(9).form(189) == 80 and squad.player(9).form(190) == 100
 }
 
 test "a sending-off leaves a gap for two minutes, which only another player can fill" {

@@ -13,9 +13,9 @@ pub type Card = yellow | second_yellow | red
 data Odds { win: Percent, foul: Percent, yellow: Percent, red: Percent }
 
 table odds(style: Tackling) -> Odds {
-  :careful => Odds { win: 6, foul: 2, yellow: 10, red: 0 }
-  :firm    => Odds { win: 10, foul: 7, yellow: 18, red: 1 }
-  :hard    => Odds { win: 15, foul: 13, yellow: 25, red: 3 }
+  :careful => Odds { win: 4, foul: 1, yellow: 10, red: 0 }
+  :firm    => Odds { win: 9, foul: 3, yellow: 18, red: 1 }
+  :hard    => Odds { win: 15, foul: 6, yellow: 25, red: 3 }
 }
 
 // A tired defender arrives late, so she wins less and fouls more.
@@ -29,7 +29,7 @@ pub fn judge(
   control = passing.skill(ratings(holder.shirt).passing, holder)
   usual = Percent(odds(style).win + if is_pressing { 8 } else { 0 })
   win = passing.contest(usual, defender, control)
-  foul = odds(style).foul * (200 - defender.energy) / 120
+  foul = odds(style).foul * (200 - defender.energy) / 100
   if roll < win { :won } else if roll < win + foul { :foul } else { :evaded }
 }
 
