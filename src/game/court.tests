@@ -2,7 +2,7 @@ pub fn zone(name: Str) -> Zone {
   Zone.read(name) else panic("a test names a zone that isn't there")
 }
 
-fn all_zones() -> List<Zone> {
+pub fn all_zones() -> List<Zone> {
   List.filled_by(40, i => Zone { file: File(i % 5 + 1), row: Row(i / 5 + 1) })
 }
 
@@ -16,7 +16,7 @@ expect cover(zone("c2"), zone("c6"), zone("d4")) == :beside_lane
 expect cover(zone("c2"), zone("c6"), zone(each("e4", "c1", "c7", "b2"))) is none
 
 // The same rule in plain geometry, by the nearest point of the lane.
-fn measured_cover(ball: Zone, target: Zone, defender: Zone) -> Cover? {
+pub fn measured_cover(ball: Zone, target: Zone, defender: Zone) -> Cover? {
   if defender == target { return :on_target }
   if defender == ball { return :on_ball }
   if ball == target { return none }

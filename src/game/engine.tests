@@ -1,4 +1,6 @@
-import ./plan { house_plan }
+import ./pattern { steps }
+import ./plan { house_plan, random_plan }
+import ./referee
 
 fn events_of(played: Replay) -> List<Event> { played.plays.flat_map(stretch => stretch.events) }
 
@@ -36,4 +38,37 @@ test "a coach who reads a predictable rival correctly beats one who guesses wron
 
 test "a team that never rotates loses" {
   expect margin(Plan { ..house_plan(), rotate_below: 0 }, house_plan()) < -60
+}
+
+test "a match between any two plans keeps the laws" (home: u64, away: u64, seed: u64) {
+  set_time_limit(120s)
+  referee.audit(play(random_plan(home), random_plan(away), seed))
+}
+
+// Random plans seldom get several players sent off, so here a hard team faces one that only
+// dribbles.
+test "a match full of red cards keeps the laws, down to three players" {
+  dribbles = Pattern {
+    steps: pattern.Steps(
+      steps("pivot carries to c7, pivot carries to b7, pivot carries to c7, pivot carries to d7")
+    ),
+  }
+
+  triggers = plan.Triggers(Cue.all.map(on => Trigger { on }))
+  rough = Plan {
+    ..house_plan(),
+    patterns: [dribbles],
+    press: triggers,
+    tackling: :hard,
+    rotate_below: 0,
+  }
+
+  var fewest = 5
+  for seed in 0..100 {
+    played = play(rough, rough, u64(seed))
+    referee.audit(played)
+    for event in events_of(played) { fewest = min(fewest, event.positions.defence.players.size) }
+  }
+
+  expect fewest == 3
 }

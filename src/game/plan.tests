@@ -1,4 +1,6 @@
-import ./court { zone }
+import random
+import ./court { all_zones, zone }
+import ./pattern { Step, Steps, Weight }
 
 fn house_plan_with(old_text: Str, new_text: Str) -> Plan {
   json.decode_strict<Plan>(json.encode(house_plan()).replace(old_text, new_text))
@@ -33,4 +35,51 @@ test "the first trigger that fits the cue and the row is the one that fires" {
   expect plan.trigger_for([:back_pass, :pass_to_left], zone("a3")) == deep
   expect plan.trigger_for([:back_pass, :pass_to_left], zone("a4")) == anywhere
   expect plan.trigger_for([:pass_to_left], zone("a4")) is none
+}
+
+// Any plan that a coach could send, for the tests of other modules.
+pub fn random_plan(seed: u64) -> Plan {
+  var dice = random.new(seed), shirts: List<OutfieldShirt> = [2, 3, 4, 5, 6, 7, 8, 9]
+  dice.shuffle(edit shirts)
+  attack = dice.sample(all_zones(), 4)
+  defend = dice.sample(all_zones(), 4)
+  posts = List.filled_by(4, i => {
+    Post { starter: shirts[i], deputy: shirts[i + 4], attack: attack[i], defend: defend[i] }
+  })
+
+  var patterns: List<Pattern> = [Pattern { steps: random_steps(edit dice) }]
+  for _ in 0..dice.below(12) {
+    (weight, counter) = (Weight(dice.between(1, 10)), dice.chance(0.3))
+    patterns.push(Pattern { weight, counter, steps: random_steps(edit dice) })
+  }
+
+  var press = List<Trigger>()
+  for _ in 0..dice.below(7) {
+    (on, up_to_row) = (Cue.all[dice.below(6)], Row(dice.between(1, 8)))
+    press.push(Trigger { on, up_to_row, cut: Role.all.get(dice.below(7)) })
+  }
+
+  Plan {
+    posts: Posts { fixo: posts[0], left: posts[1], right: posts[2], pivot: posts[3] },
+    patterns: Patterns(patterns),
+    press: Triggers(press),
+    tackling: Tackling.all[dice.below(3)],
+    rotate_below: Percent(dice.below(101)),
+  }
+}
+
+fn random_steps(edit dice: random.Rng) -> Steps {
+  var holder = pattern.outfield[dice.below(4)], steps = List<Step>()
+  for _ in 0..dice.below(8) {
+    other = pattern.outfield.filter(role => role != holder)[dice.below(3)]
+    to = all_zones()[dice.below(40)]
+    choices: [Step; 3] = [:pass(holder, other), :run(other, to), :carry(holder, to)]
+    steps.push(choices[dice.below(3)])
+    if steps.last() is some(:pass(_, _)) { holder = other }
+  }
+
+  steps.push(
+    if dice.chance(0.7) { :shoot(holder) } else { :carry(holder, all_zones()[dice.below(40)]) }
+  )
+  Steps(steps)
 }

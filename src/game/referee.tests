@@ -1,0 +1,134 @@
+// A second referee, who reads only the replay and holds it to the laws of the game. It shares no
+// code with the engine, and its lanes are the plain geometry in court.tests.
+import ./court { Zone, measured_cover }
+import ./pattern { Role }
+import ./positions { Seen, Side }
+import ./replay { End, Event, Replay }
+
+// What the referee has noted about one team.
+data Book {
+  sent_off: List<Int> = [],
+  booked: List<Int> = [],
+  short_until: List<Int> = [],
+  fouls: List<Int> = [],  // when each was
+}
+
+pub fn audit(played: Replay) {
+  var books = [Book {}, Book {}]
+  var previous: (End, Event)? = none
+  for play in played.plays {
+    (us, them) = (Int(play.attacking), 1 - Int(play.attacking))
+    for event in play.events {
+      expect event.second < 2400
+      check_numbers(event.positions.attack, books[us], event.second)
+      check_numbers(event.positions.defence, books[them], event.second)
+      check_pass(event)
+      if previous is some((attacking, earlier)) {
+        check_sequel(earlier, event, has_changed_hands: attacking != play.attacking)
+      }
+
+      note_in_book(event, edit books[them])
+      previous = (play.attacking, event)
+    }
+  }
+}
+
+fn check_numbers(side: Side, book: Book, now: Int) {
+  expect 3 <= side.players.size <= 5 - book.short_until.count(end => now < end)
+  expect side.players.size <= side.allowed
+  expect Set.of(side.players.map(player => player.shirt)).size == side.players.size
+  expect Set.of(side.players.map(player => player.role)).size == side.players.size
+  expect not side.players.any(player => book.sent_off.has(player.shirt))
+}
+
+fn note_in_book(event: Event, edit defence: Book) {
+  defence.short_until.retain(end => event.second < end)
+  match event.action {
+    :foul(foul) => {
+      defence.fouls.push(event.second)
+      expect foul.team_fouls == defence.fouls.count(at => at / 1200 == event.second / 1200)
+      if foul.card == :yellow {
+        expect not defence.booked.has(foul.shirt)
+        defence.booked.push(foul.shirt)
+      }
+
+      if foul.card == :second_yellow { expect defence.booked.has(foul.shirt) }
+      if foul.card is some(:second_yellow | :red) {
+        defence.sent_off.push(foul.shirt)
+        defence.short_until.push(event.second + 120)
+      }
+    }
+    :shot(shot) => {
+      is_outnumbered = event.positions.defence.players.size < event.positions.attack.players.size
+      if shot.outcome == :goal and is_outnumbered and defence.short_until.size > 0 {
+        _ = defence.short_until.remove(0)
+      }
+    }
+    else => {}
+  }
+}
+
+fn zone_of(side: Side, role: Role) -> Zone {
+  side.players.first_where(player => player.role == role)?.zone else panic("she isn't on court")
+}
+
+fn check_pass(event: Event) {
+  :pass(pass) = event.action else return
+  (attack, defence) = (event.positions.attack, event.positions.defence)
+  covering = defence.players.filter_map(defender => {
+    cover = try measured_cover(zone_of(attack, pass.from), zone_of(attack, pass.to), defender.zone)
+    (defender.shirt, cover)
+  })
+
+  expect pass.threats.map(threat => (threat.shirt, threat.cover)) == covering
+  takers = pass.threats.flat_map(threat => List.filled(threat.chance, threat.shirt))
+  expect pass.taken_by == takers.get(pass.roll)
+}
+
+// The next event has to follow from this one: the ball goes where it was judged to go, and nobody
+// moves faster than a sprint while it's in play.
+fn check_sequel(event: Event, next: Event, has_changed_hands: Bool) {
+  expect event.second <= next.second
+  if event.second / 1200 != next.second / 1200 { return }
+
+  (loses_ball, stops_play) = match event.action {
+    :pass(pass) => (pass.outcome != :completed, pass.outcome == :stray)
+    :shot(shot) => (true, shot.outcome is :goal | :wide)
+    :tackle(_) => (true, false)
+    :foul(_) => (false, true)
+    :substitution(_) => (false, true)
+    :run(_) | :carry(_) | :press(_) => (false, false)
+  }
+
+  expect has_changed_hands == loses_ball
+  if event.action is :pass(pass) and pass.outcome == :completed {
+    if next.action is :pass(onward) { expect onward.from == pass.to }
+    if next.action is :shot(shot) { expect shot.by == pass.to }
+  }
+
+  if stops_play { return }
+  (attack, defence) = (next.positions.attack.players, next.positions.defence.players)
+  reach = 2 * ((next.second - event.second) / 3 + 1)
+  if has_changed_hands {
+    check_pace(event.positions.attack.players, turned(defence), reach)
+    check_pace(event.positions.defence.players, turned(attack), reach)
+  } else {
+    check_pace(event.positions.attack.players, attack, reach)
+    check_pace(event.positions.defence.players, defence, reach)
+  }
+}
+
+fn turned(players: [Seen]) -> List<Seen> {
+  players.map(player => Seen {
+    ..player,
+    zone: Zone { file: 6 - player.zone.file, row: 9 - player.zone.row },
+  })
+}
+
+fn check_pace(before: [Seen], after: [Seen], reach: Int) {
+  for player in before {
+    later = after.first_where(other => other.shirt == player.shirt) else continue
+    expect (later.zone.file - player.zone.file).abs() <= reach
+    expect (later.zone.row - player.zone.row).abs() <= reach
+  }
+}
