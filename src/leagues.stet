@@ -1,31 +1,78 @@
 // The routes for founding, joining and leaving a league.
-import codec
+import error
 import json { Json }
 import server/http { Created, Reply, Request, Response, SignedIn }
 import server/verbs { Verbs }
-import ./league { League, Name, Team }
+import ./access
+import ./league { League, Name, new_invitation }
 import ./state { database }
 
-pub fn add_routes(edit router: http.Router<Text>) { router.write("POST /leagues", found) }
-
-data TeamView { id: Text, name: Text }
-data LeagueView is Json { id: Text, name: Text, invitation: Text, teams: List<TeamView> }
-
-fn view(id: Str, league: League) -> LeagueView {
-  teams = league.teams.map(team => TeamView { id: team.id, name: team.name })
-  LeagueView { id, name: league.name, invitation: league.invitation, teams }
+pub fn add_routes(edit router: http.Router<Text>) {
+  router.write("POST /leagues", found)
+  router.write("POST /teams", join)
+  router.read("GET /leagues", list)
+  router.read("GET /leagues/:id", show)
 }
 
-fn new_invitation() -> Text { codec.hex(Random.bytes(16)) }
+pub data TeamView { id: Text, name: Text, has_coach: Bool }
+
+pub data LeagueView is Json {
+  id: Text,
+  name: Text,
+  invitation: Text?,
+  my_team: Text?,
+  is_organiser: Bool,
+  teams: List<TeamView>,
+}
+
+// The league as this coach sees it.
+pub fn view(id: Str, league: League, coach: Str) -> LeagueView {
+  LeagueView {
+    id,
+    name: league.name,
+    invitation: league.invitation(),
+    my_team: league.team_of(coach)?.id,
+    is_organiser: league.organiser() is some(organiser) and organiser == coach,
+    teams: league.teams.map(team => {
+      TeamView { id: team.id, name: team.name, has_coach: team.coach is not none }
+    }),
+  }
+}
 
 data NewLeague is Json { name: Name, team: Name }
 
 fn found(caller: SignedIn<Text>, request: Request, new: NewLeague) -> Response {
   database.write(request, caller, (state, tx) => {
     id = tx.new_id()
-    team = Team { id: tx.new_id(), name: new.team, coach: tx.user_id }
-    league = League { name: new.name, invitation: new_invitation(), teams: [team] }
+    var league = League { name: new.name, phase: :open(new_invitation()) }
+    league.add_team(tx.new_id(), new.team, tx.user_id)
     state.leagues.insert(id, league)
-    Created(view(id, league)).respond()
+    Created(view(id, league, tx.user_id)).respond()
   })
+}
+
+type Invitation = Text where it.size <= 64
+data NewTeam is Json { invitation: Invitation, name: Name }
+
+fn join(caller: SignedIn<Text>, request: Request, new: NewTeam) -> Response {
+  database.write(request, caller, (state, tx) => {
+    (id, invited_to) = error.found(state.leagues.find(it => it.invitation, new.invitation))
+    var league = copy invited_to
+    league.add_team(tx.new_id(), new.name, tx.user_id)
+    state.leagues.put(id, league)
+    Created(view(id, league, tx.user_id)).respond()
+  })
+}
+
+data LeagueList is Json { leagues: List<LeagueView> }
+
+fn list(caller: SignedIn<Text>, request: Request) -> LeagueList {
+  database.read(request, state => {
+    mine = state.leagues.all_with_key(it => it.coach, caller.id).to_list()
+    LeagueList { leagues: mine.map(((id, league)) => view(id, league, caller.id)) }
+  })
+}
+
+fn show(caller: SignedIn<Text>, request: Request, id: Str) -> LeagueView {
+  database.read(request, state => view(id, access.seat(state, caller.id, id).league, caller.id))
 }

@@ -5,10 +5,11 @@ import ./league { League }
 
 const max_leagues_per_coach = 10
 
-pub data LeagueIndexes { coach: store.Index<Text> }
+pub data LeagueIndexes { coach: store.Index<Text>, invitation: store.Index<Text> }
 
 pub LeagueIndexes is store.Indexes<Text, League> {
   fn add_keys(edit self, _id: Text, league: League) {
+    if league.invitation() is some(code) { @invitation.add_unique(code) }
     for team in league.teams {
       if team.coach is some(coach) { @coach.add(coach) }
     }
