@@ -1,5 +1,8 @@
 // Who may do what. Handlers reach a league or a plan only through these functions.
 import error
+import server/http { SignedIn }
+import server/private_rows
+import ./game/plan { Plan }
 import ./league { League, Team }
 import ./state { State }
 
@@ -13,4 +16,17 @@ pub fn seat(state: State, user_id: Str, league_id: Str) -> Seat {
   league = error.found(state.leagues.get(league_id))
   team = error.found(league.team_of(user_id))
   Seat { league, team }
+}
+
+pub fn own_plan(state: State, caller: SignedIn<Text>, league_id: Str) -> Plan {
+  claim before private_rows.read_as(owner) { owner == caller.id }
+
+  _ = seat(state, caller.id, league_id)
+  plan_of(state, caller.id, league_id)
+}
+
+// A coach who hasn't written a plan plays by the house's.
+fn plan_of(state: State, coach: Str, league_id: Str) -> Plan {
+  stored = state.plans.get((coach, league_id)) else return plan.house_plan()
+  stored.read(private_rows.read_as(coach)) else panic("a plan belongs to the coach in its key")
 }

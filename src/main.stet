@@ -8,14 +8,21 @@ import server/auth
 import server/config
 import server/http
 import server/members
+import server/private_rows
 import server/saved_state
+import ./access
 import ./accounts
+import ./coaching
 import ./leagues
 import ./state { database }
+
+// A saved plan is read only for its own coach.
+claim never uses private_rows.read_as except [access.own_plan]
 
 fn add_routes(edit router: http.Router<Text>) {
   accounts.add_routes(edit router)
   leagues.add_routes(edit router)
+  coaching.add_routes(edit router)
   router.health("/healthz", () => true)
 }
 

@@ -2,6 +2,9 @@
 import json
 import tasks
 import server/scenarios { Reply, TestClient, anonymous, as_user, day, kill, start, wait }
+import server/two_worlds
+import ./game/pattern { Pattern, Steps, steps }
+import ./game/plan { Plan, house_plan }
 
 fn with_server(scenario: fn()) { scenarios.run(main, scenario) }
 
@@ -20,6 +23,13 @@ fn join_league(coach: TestClient, league: Reply, name: Str) -> Reply {
 }
 
 fn path_of(league: Reply) -> Text { "/leagues/{league.text_at("id")}" }
+
+// A plan with just this pattern.
+fn plan_for(script: Str) -> Text {
+  json.encode(Plan { ..house_plan(), patterns: [Pattern { steps: Steps(steps(script)) }] })
+}
+
+const one_two = "fixo passes to right,fixo runs to d6,right passes to fixo,fixo shoots"
 
 test "a coach founds up to ten leagues, and they survive a crash" with scenarios {
   with_server(() => {
@@ -65,6 +75,40 @@ test "when two coaches want the last place, only one gets it" with scenarios {
     })
 
     expect statuses.has(201) and statuses.has(409)
+  })
+}
+
+test "a coach starts with the house plan, writes her own and practises it" with scenarios {
+  with_server(() => {
+    ann = sign_up("ann")
+    path = path_of(found_league(ann))
+    expect json.decode<Plan>(ann.get("{path}/plan").body) == house_plan()
+    before = ann.get("{path}/practice?seed=7").body
+
+    expect ann.put("{path}/plan", plan_for(one_two)).status() == 204
+    expect ann.get("{path}/plan").text_at("patterns.0.steps.1") == "fixo runs to d6"
+    after = ann.get("{path}/practice?seed=7").body
+    expect after != before and after == ann.get("{path}/practice?seed=7").body
+
+    refused = ann.put("{path}/plan", plan_for(one_two).replace("fixo shoots", "left shoots"))
+    expect refused.status() == 400 and refused.text_at("field") == "patterns[0].steps"
+    expect sign_up("bo").put("{path}/plan", plan_for(one_two)).status() == 404
+  })
+}
+
+// This runs in two worlds, and Ann writes her plan in only one. Then a rival and a guest try every
+// route, and the test fails if they're sent anything different.
+test "a rival can't tell anything about a plan that hasn't been played" with scenarios {
+  set_time_limit(5m)
+  two_worlds.run(with_server, worlds => {
+    (ann, bo) = (sign_up("ann"), sign_up("bo"))
+    league = found_league(ann)
+    _ = join_league(bo, league, "Homa")
+    _ = worlds.secretly(
+      owner: ann,
+      outsiders: [bo, anonymous()],
+      () => ann.put("{path_of(league)}/plan", plan_for(one_two)),
+    )
   })
 }
 

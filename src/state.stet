@@ -1,6 +1,8 @@
 // The stored data, and the rules that every change to it has to keep.
+import server/private_rows { Private }
 import server/saved_state { Tx }
 import server/store
+import ./game/plan { Plan }
 import ./league { League }
 
 const max_leagues_per_coach = 10
@@ -18,6 +20,7 @@ pub LeagueIndexes is store.Indexes<Text, League> {
 
 pub type State {
   pub leagues: store.Table<Text, League, store.InMemory, LeagueIndexes> = store.Table(),
+  pub plans: store.Table<(Text, Text), Private<Plan>> = store.Table(),  // by coach and league
 }
 
 pub State is store.Tables
@@ -26,15 +29,27 @@ pub const database = saved_state.Database<State>.new()
 
 // Takes a coach who deleted her account out of her leagues.
 pub fn State.remove_member(edit self, edit tx: Tx, _member_id: Str) {
-  State { leagues: _ } = self  // A new table won't compile until it's listed here.
+  State { leagues: _, plans: _ } = self  // A new table won't compile until it's listed here.
+  _ = @plans.remove_range(:under(tx.user_id))
   for id in @leagues.all_with_key(it => it.coach, tx.user_id).keys() { @leagues.remove(id) }
 }
 
 pub State is saved_state.Stored {
   keeps_members = true
 
-  fn rules(_before: State, after: State, edit tx: Tx) {
-    State { leagues } = after  // A new table won't compile until it's listed here.
+  fn rules(before: State, after: State, edit tx: Tx) {
+    State { leagues, plans } = after  // A new table won't compile until it's listed here.
+
+    only_own_plans = plans.all_changes(before.plans, ((coach, _), _, _) => coach == tx.user_id)
+    kept_only_own_plans = tx.keeps_rule("only its coach writes a plan", only_own_plans)
+    proved require kept_only_own_plans
+
+    plans_have_coaches = plans.all_changes(before.plans, ((coach, league_id), _, new) => {
+      stored = new else return true
+      stored.owner == coach and leagues.get(league_id)?.team_of(coach) is not none
+    })
+
+    tx.guard_rule("a plan belongs to a coach in its league", plans_have_coaches)
 
     tx.guard_rule(
       "a coach is in at most 10 leagues",

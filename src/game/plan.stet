@@ -60,6 +60,7 @@ pub Plan is Json
 
 // The plan that every team starts with, and that a team with no coach plays by.
 pub fn house_plan() -> Plan {
+  // allow(mass-assignment): the text is our own.
   json.decode<Plan>(house_plan_json) catch _ { panic("the house plan is valid") }
 }
 
