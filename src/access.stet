@@ -30,3 +30,9 @@ fn plan_of(state: State, coach: Str, league_id: Str) -> Plan {
   stored = state.plans.get((coach, league_id)) else return plan.house_plan()
   stored.read(private_rows.read_as(coach)) else panic("a plan belongs to the coach in its key")
 }
+
+pub fn Seat.require_organiser(self) {
+  if @league.organiser() != @team.coach {
+    fail error.forbidden("Only the league's organiser can do that.", code: "not_organiser")
+  }
+}

@@ -1,7 +1,8 @@
-// A league: its teams, and who coaches them.
+// A league: its teams, who coaches them, and its fixtures.
 import codec
 import error
 import unicode
+import ./schedule
 
 pub type Name = Text where is_name(it), "must be 1 to 60 characters on one line"
 
@@ -13,12 +14,21 @@ fn is_name(text: Str) -> Bool {
 }
 
 const max_teams = 12
+pub const house_team_name: Name = "House Five"
 
 // A team with no coach plays by the house plan.
 pub data Team { id: Text, name: Name, coach: Text? }
 
-// Whoever has an open league's invitation code may join it.
-pub type Phase = open(Text)
+pub data Round { number: Int, kick_off: Moment }
+
+pub type Phase =
+  | open(Text)      // Whoever has this invitation code may join.
+  | playing(Round)  // This round is the next.
+
+pub data Result { kick_off: Moment, home_goals: Int, away_goals: Int }
+
+// `home` and `away` are teams' ids.
+pub data Fixture { round: Int, home: Text, away: Text, result: Result? = none }
 
 pub data League {
   name: Name,
@@ -29,12 +39,25 @@ pub data League {
 pub fn new_invitation() -> Text { codec.hex(Random.bytes(16)) }
 
 pub fn League.invitation(self) -> Text? {
-  :open(code) = @phase
-  code
+  if @phase is :open(code) { code } else { none }
 }
 
 pub fn League.team_of(self, coach: Str) -> Team? {
   @teams.first_where(team => team.coach is some(id) and id == coach)
+}
+
+pub fn League.team(self, id: Str) -> Team {
+  @teams.first_where(team => team.id == id) else panic("a fixture's teams are in its league")
+}
+
+pub fn League.next_round(self) -> Round? {
+  if @phase is :playing(round) { round } else { none }
+}
+
+pub fn League.kick_off_of(self, fixture: Fixture) -> Moment {
+  if fixture.result is some(result) { return result.kick_off }
+  next = @next_round() else panic("a league with a match to play has a next round")
+  next.kick_off + schedule.week * (fixture.round - next.number)
 }
 
 // The coach who has been in the league longest.
@@ -49,7 +72,8 @@ pub fn League.add_team(edit self, id: Str, name: Name, coach: Str) {
     fail error.conflict("The league is full.", code: "league_full")
   }
 
-  if @teams.any(team => unicode.name_key(team.name) == unicode.name_key(name)) {
+  taken = @teams.map(team => unicode.name_key(team.name)) + [unicode.name_key(house_team_name)]
+  if taken.has(unicode.name_key(name)) {
     fail error.conflict("Another team has that name.", code: "name_taken")
   }
 

@@ -4,7 +4,7 @@ import json { Json }
 import server/http { Created, Reply, Request, Response, SignedIn }
 import server/verbs { Verbs }
 import ./access
-import ./league { League, Name, new_invitation }
+import ./league { League, Name, Round, new_invitation }
 import ./state { database }
 
 pub fn add_routes(edit router: http.Router<Text>) {
@@ -22,6 +22,7 @@ pub data LeagueView is Json {
   invitation: Text?,
   my_team: Text?,
   is_organiser: Bool,
+  next_round: Round?,
   teams: List<TeamView>,
 }
 
@@ -33,6 +34,7 @@ pub fn view(id: Str, league: League, coach: Str) -> LeagueView {
     invitation: league.invitation(),
     my_team: league.team_of(coach)?.id,
     is_organiser: league.organiser() is some(organiser) and organiser == coach,
+    next_round: league.next_round(),
     teams: league.teams.map(team => {
       TeamView { id: team.id, name: team.name, has_coach: team.coach is not none }
     }),

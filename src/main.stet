@@ -14,6 +14,7 @@ import ./access
 import ./accounts
 import ./coaching
 import ./leagues
+import ./matches
 import ./state { database }
 
 // A saved plan is read only for its own coach.
@@ -23,6 +24,7 @@ fn add_routes(edit router: http.Router<Text>) {
   accounts.add_routes(edit router)
   leagues.add_routes(edit router)
   coaching.add_routes(edit router)
+  matches.add_routes(edit router)
   router.health("/healthz", () => true)
 }
 

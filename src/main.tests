@@ -112,6 +112,34 @@ test "a rival can't tell anything about a plan that hasn't been played" with sce
   })
 }
 
+test "the organiser starts the season, and the house makes up an odd number" with scenarios {
+  with_server(() => {
+    (ann, bo, cy) = (sign_up("ann"), sign_up("bo"), sign_up("cy"))
+    league = found_league(ann)
+    path = path_of(league)
+    expect join_league(bo, league, "house five").text_at("error") == "name_taken"
+    for coach in [bo, cy] {
+      expect join_league(coach, league, coach.name).status() == 201
+    }
+
+    expect bo.post("{path}/season", "\{}").status() == 403
+    for time in ["2027-02-28T16:30:00Z", "9999-01-01T00:00:00Z"] {
+      body = json.object().put("first_kick_off", time).finish()
+      expect ann.post("{path}/season", body).text_at("error") == "bad_kick_off"
+    }
+
+    started = ann.post("{path}/season", `{"first_kick_off":"2027-03-05T20:00:00+03:30"}`)
+    expect started.text_at("teams.3.name") == "House Five"
+    expect ann.post("{path}/season", "\{}").text_at("error") == "already_started"
+    expect join_league(sign_up("di"), league, "Too late").status() == 404
+
+    fixtures = cy.get("{path}/matches")
+    expect fixtures.int_at("matches.size") == 12
+    expect fixtures.text_at("matches.1.kick_off").starts_with("2027-03-05T16:30:00")
+    expect fixtures.text_at("matches.11.kick_off").starts_with("2027-04-09T16:30:00")
+  })
+}
+
 test "an old session needs the password to delete the account" with scenarios {
   with_server(() => {
     ann = sign_up("ann")

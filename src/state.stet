@@ -3,7 +3,7 @@ import server/private_rows { Private }
 import server/saved_state { Tx }
 import server/store
 import ./game/plan { Plan }
-import ./league { League }
+import ./league { Fixture, League }
 
 const max_leagues_per_coach = 10
 
@@ -21,6 +21,7 @@ pub LeagueIndexes is store.Indexes<Text, League> {
 pub type State {
   pub leagues: store.Table<Text, League, store.InMemory, LeagueIndexes> = store.Table(),
   pub plans: store.Table<(Text, Text), Private<Plan>> = store.Table(),  // by coach and league
+  pub fixtures: store.Table<(Text, Int), Fixture> = store.Table(),      // by league and number
 }
 
 pub State is store.Tables
@@ -29,7 +30,8 @@ pub const database = saved_state.Database<State>.new()
 
 // Takes a coach who deleted her account out of her leagues.
 pub fn State.remove_member(edit self, edit tx: Tx, _member_id: Str) {
-  State { leagues: _, plans: _ } = self  // A new table won't compile until it's listed here.
+  // A new table won't compile until it's listed here.
+  State { leagues: _, plans: _, fixtures: _ } = self
   _ = @plans.remove_range(:under(tx.user_id))
   for id in @leagues.all_with_key(it => it.coach, tx.user_id).keys() { @leagues.remove(id) }
 }
@@ -38,7 +40,8 @@ pub State is saved_state.Stored {
   keeps_members = true
 
   fn rules(before: State, after: State, edit tx: Tx) {
-    State { leagues, plans } = after  // A new table won't compile until it's listed here.
+    // A new table won't compile until it's listed here.
+    State { leagues, plans, fixtures: _ } = after
 
     only_own_plans = plans.all_changes(before.plans, ((coach, _), _, _) => coach == tx.user_id)
     kept_only_own_plans = tx.keeps_rule("only its coach writes a plan", only_own_plans)

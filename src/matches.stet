@@ -1,0 +1,61 @@
+// The routes for starting a season and following it.
+import error
+import json { Json }
+import server/http { Request, Response, SignedIn }
+import server/verbs { Verbs }
+import ./access
+import ./league { Fixture, League }
+import ./leagues
+import ./schedule
+import ./season
+import ./state { database }
+
+pub fn add_routes(edit router: http.Router<Text>) {
+  router.write("POST /leagues/:id/season", start)
+  router.read("GET /leagues/:id/matches", list)
+}
+
+const longest_wait = 24h * 366
+
+data NewSeason is Json { first_kick_off: Moment? = none }
+
+fn start(caller: SignedIn<Text>, request: Request, id: Str, new: NewSeason) -> Response {
+  database.write(request, caller, (state, tx) => {
+    seat = access.seat(state, tx.user_id, id)
+    seat.require_organiser()
+    kick_off = new.first_kick_off else tx.now + schedule.week
+    error.check(
+      tx.now <= kick_off <= tx.now + longest_wait,
+      "The first kick-off has to be within the coming year.",
+      code: "bad_kick_off",
+    )
+
+    started = season.start(edit state, edit tx, id, seat.league, kick_off)
+    http.json_of(201, leagues.view(id, started, tx.user_id))
+  })
+}
+
+data Entrant { id: Text, name: Text, goals: Int? }
+data MatchView { number: Int, round: Int, kick_off: Moment, home: Entrant, away: Entrant }
+data MatchList is Json { matches: List<MatchView> }
+
+fn view(league: League, number: Int, fixture: Fixture) -> MatchView {
+  (home, away) = (league.team(fixture.home), league.team(fixture.away))
+  MatchView {
+    number,
+    round: fixture.round,
+    kick_off: league.kick_off_of(fixture),
+    home: Entrant { id: home.id, name: home.name, goals: fixture.result?.home_goals },
+    away: Entrant { id: away.id, name: away.name, goals: fixture.result?.away_goals },
+  }
+}
+
+fn list(caller: SignedIn<Text>, request: Request, id: Str) -> MatchList {
+  database.read(request, state => {
+    seat = access.seat(state, caller.id, id)
+    fixtures = state.fixtures.all().under(id).to_list()
+    MatchList {
+      matches: fixtures.map((((_, number), fixture)) => view(seat.league, number, fixture)),
+    }
+  })
+}
