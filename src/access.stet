@@ -25,6 +25,11 @@ pub fn own_plan(state: State, caller: SignedIn<Text>, league_id: Str) -> Plan {
   plan_of(state, caller.id, league_id)
 }
 
+// Only the season may call this, as package.stet says, and it gives the plan only to the engine.
+pub fn plan_for_match(state: State, league_id: Str, team: Team) -> Plan {
+  plan_of(state, team.coach else return plan.house_plan(), league_id)
+}
+
 // A coach who hasn't written a plan plays by the house's.
 fn plan_of(state: State, coach: Str, league_id: Str) -> Plan {
   stored = state.plans.get((coach, league_id)) else return plan.house_plan()

@@ -23,7 +23,7 @@ fn show(caller: SignedIn<Text>, request: Request, id: Str) -> Plan {
 
 fn save(caller: SignedIn<Text>, request: Request, id: Str, new: Plan) -> Response {
   database.write(request, caller, (state, tx) => {
-    _ = access.seat(state, tx.user_id, id)
+    access.seat(state, tx.user_id, id).league.require_between_rounds(tx.now)
     state.plans.put((tx.user_id, id), Private(tx.user_id, new))
     http.empty(204)
   })

@@ -24,6 +24,7 @@ pub data Round { number: Int, kick_off: Moment }
 pub type Phase =
   | open(Text)      // Whoever has this invitation code may join.
   | playing(Round)  // This round is the next.
+  | finished
 
 pub data Result { kick_off: Moment, home_goals: Int, away_goals: Int }
 
@@ -52,6 +53,17 @@ pub fn League.team(self, id: Str) -> Team {
 
 pub fn League.next_round(self) -> Round? {
   if @phase is :playing(round) { round } else { none }
+}
+
+// From kick-off until the server has played the round, which is usually an instant.
+pub fn League.is_mid_round(self, now: Moment) -> Bool {
+  @next_round() is some(round) and now >= round.kick_off
+}
+
+pub fn League.require_between_rounds(self, now: Moment) {
+  if @is_mid_round(now) {
+    fail error.conflict("The round has kicked off. Try again in a moment.", code: "mid_round")
+  }
 }
 
 pub fn League.kick_off_of(self, fixture: Fixture) -> Moment {

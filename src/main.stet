@@ -10,6 +10,7 @@ import server/http
 import server/members
 import server/private_rows
 import server/saved_state
+import server/saved_state_disk
 import ./access
 import ./accounts
 import ./coaching
@@ -17,8 +18,8 @@ import ./leagues
 import ./matches
 import ./state { database }
 
-// A saved plan is read only for its own coach.
-claim never uses private_rows.read_as except [access.own_plan]
+// A saved plan is read only for its own coach, or to play her team's match.
+claim never uses private_rows.read_as except [access.own_plan, access.plan_for_match]
 
 fn add_routes(edit router: http.Router<Text>) {
   accounts.add_routes(edit router)
@@ -46,7 +47,7 @@ fn main() {
 
   // Check the settings first, since opening the data may upgrade it, and that can't be undone.
   http_config.validate(host)
-  with saved_state.Store = database.open() {
+  with saved_state.Store = saved_state_disk.open(database) {
     // Up to four cores serve requests. They share what's provided above, and each has its own
     // copy of anything that's created inside this call.
     cores.each(config.core_count(port), _ => {

@@ -5,6 +5,8 @@ import server/scenarios { Reply, TestClient, anonymous, as_user, day, kill, star
 import server/two_worlds
 import ./game/pattern { Pattern, Steps, steps }
 import ./game/plan { Plan, house_plan }
+import ./game/referee
+import ./game/replay { Replay }
 
 fn with_server(scenario: fn()) { scenarios.run(main, scenario) }
 
@@ -137,6 +139,79 @@ test "the organiser starts the season, and the house makes up an odd number" wit
     expect fixtures.int_at("matches.size") == 12
     expect fixtures.text_at("matches.1.kick_off").starts_with("2027-03-05T16:30:00")
     expect fixtures.text_at("matches.11.kick_off").starts_with("2027-04-09T16:30:00")
+  })
+}
+
+// Ann's and Bo's league, whose first round kicks off in a minute. Ann is at home in it.
+fn start_derby() -> (TestClient, TestClient, Text) {
+  (ann, bo) = (sign_up("ann"), sign_up("bo"))
+  league = found_league(ann)
+  expect join_league(bo, league, "Homa").status() == 201
+  expect start_season(ann, path_of(league)).status() == 201
+  (ann, bo, path_of(league))
+}
+
+fn start_season(organiser: TestClient, path: Str) -> Reply {
+  body = json.object().put("first_kick_off", Clock.now() + 1m).finish()
+  organiser.post("{path}/season", body)
+}
+
+fn replay_of(coach: TestClient, path: Str, number: Int) -> Replay {
+  json.decode<Replay>(coach.get("{path}/matches/{number}/replay?limit=2000").body)
+}
+
+fn matches_played(coach: TestClient, path: Str) -> Int {
+  coach.get("{path}/matches").body.count(`"goals"`) / 2
+}
+
+test "a round is played each week at kick-off, and its replay keeps the laws" with scenarios {
+  with_server(() => {
+    (ann, bo, path) = start_derby()
+    wait(50s)
+    expect matches_played(bo, path) == 0 and bo.get("{path}/matches/1/replay").status() == 404
+
+    wait(20s)
+    played = replay_of(bo, path, 1)
+    referee.audit(played)
+    expect bo.get("{path}/matches").int_at("matches.0.home.goals") == played.goals(:home)
+    expect sign_up("cy").get("{path}/matches/1/replay").status() == 404
+
+    wait(day * 7 - 1m)
+    expect matches_played(bo, path) == 1
+    wait(1m)
+    expect matches_played(bo, path) == 2 and not ann.get(path).contains("next_round")
+    expect replay_of(ann, path, 1) == played
+  })
+}
+
+test "after a long outage one round is played, and the next waits to be scouted" with scenarios {
+  with_server(() => {
+    (_, bo, path) = start_derby()
+    kill()
+    wait(day * 15)
+    start([])
+    wait(1m)
+    expect matches_played(bo, path) == 1
+    expect bo.get(path).text_at("next_round.kick_off").starts_with("2027-03-22")
+  })
+}
+
+test "whatever fails at kick-off, the match is played once and its result stands" with scenarios {
+  set_time_limit(5m)
+  with_server(() => {
+    (_, bo, path) = start_derby()
+    wait(59s)
+    seen = simulate(() => {
+      wait(2s)
+      bo.get("{path}/matches")
+    })
+
+    wait(5m)
+    settled = bo.get("{path}/matches")
+    expect matches_played(bo, path) == 1 and bo.get(path).int_at("next_round.number") == 2
+    if seen.end is :status(200) and seen.contains("goals") { expect seen.body == settled.body }
+    expect bo.get("{path}/matches/1/replay?limit=1").int_at("home_goals")
+      == settled.int_at("matches.0.home.goals")
   })
 }
 

@@ -2,6 +2,7 @@
 import error
 import json { Json }
 import server/http { Request, Response, SignedIn }
+import server/jobs
 import server/verbs { Verbs }
 import ./access
 import ./league { Fixture, League }
@@ -9,10 +10,15 @@ import ./leagues
 import ./schedule
 import ./season
 import ./state { database }
+import ./watching { ReplayPage, Wanted }
 
 pub fn add_routes(edit router: http.Router<Text>) {
   router.write("POST /leagues/:id/season", start)
   router.read("GET /leagues/:id/matches", list)
+  router.read("GET /leagues/:id/matches/:number/replay", replay)
+  router.background(() => {
+    jobs.when_due(database, state => state.leagues.times(it => it.due), season.play_round)
+  })
 }
 
 const longest_wait = 24h * 366
@@ -57,5 +63,18 @@ fn list(caller: SignedIn<Text>, request: Request, id: Str) -> MatchList {
     MatchList {
       matches: fixtures.map((((_, number), fixture)) => view(seat.league, number, fixture)),
     }
+  })
+}
+
+fn replay(
+  caller: SignedIn<Text>,
+  request: Request,
+  id: Str,
+  number: Int,
+  wanted: Wanted,
+) -> ReplayPage {
+  database.read(request, state => {
+    _ = access.seat(state, caller.id, id)
+    watching.page(error.found(state.replays.get((id, number))), wanted)
   })
 }

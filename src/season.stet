@@ -1,7 +1,10 @@
 // A league's season: drawing up the fixtures, and playing each round when its time comes.
 import error
 import server/saved_state { Tx }
-import ./league { Fixture, League, Round, Team, house_team_name }
+import ./access
+import ./game/engine
+import ./game/replay { Replay }
+import ./league { Fixture, League, Result, Round, Team, house_team_name }
 import ./schedule
 import ./state { State }
 
@@ -30,4 +33,44 @@ pub fn start(
   league.phase = :playing(Round { number: 1, kick_off: first_kick_off })
   state.leagues.put(id, league)
   league
+}
+
+// Plays a league's next round. It's one change, so the results, the replays and the date of the
+// round after it are saved together or not at all.
+pub fn play_round(edit state: State, edit tx: Tx, id: Str) {
+  var league = state.leagues.get(id) else panic("a league that's due is there")
+  round = league.next_round() else panic("a league that's due has a round to play")
+  fixtures = state.fixtures.all().under(id).to_list()
+  for (key, fixture) in fixtures {
+    if fixture.round != round.number { continue }
+    home = access.plan_for_match(state, id, league.team(fixture.home))
+    away = access.plan_for_match(state, id, league.team(fixture.away))
+
+    // The seed is drawn only now, so that nobody can practise with the match's own dice.
+    played = engine.play(home, away, Random.bytes(8).load_le64(0))
+    result = Result {
+      kick_off: round.kick_off,
+      home_goals: played.goals(:home),
+      away_goals: played.goals(:away),
+    }
+
+    record(edit state, key, result, played)
+  }
+
+  league.phase = if fixtures.any(((_, fixture)) => fixture.round > round.number) {
+    kick_off = schedule.next_kick_off(round.kick_off, tx.now)
+    :playing(Round { number: round.number + 1, kick_off })
+  } else {
+    :finished
+  }
+
+  state.leagues.put(id, league)
+}
+
+fn record(edit state: State, key: (Text, Int), result: Result, take played: Replay) {
+  var fixture = state.fixtures.get(key) else panic("a fixture that was played is there")
+  if fixture.result is not none { panic("the next round's fixtures haven't been played") }
+  fixture.result = result
+  state.fixtures.put(key, fixture)
+  state.replays.insert(key, played)
 }

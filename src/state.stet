@@ -3,15 +3,17 @@ import server/private_rows { Private }
 import server/saved_state { Tx }
 import server/store
 import ./game/plan { Plan }
+import ./game/replay { Replay }
 import ./league { Fixture, League }
 
 const max_leagues_per_coach = 10
 
-pub data LeagueIndexes { coach: store.Index<Text>, invitation: store.Index<Text> }
+pub data LeagueIndexes { coach: store.Index<Text>, invitation: store.Index<Text>, due: store.Due }
 
 pub LeagueIndexes is store.Indexes<Text, League> {
   fn add_keys(edit self, _id: Text, league: League) {
     if league.invitation() is some(code) { @invitation.add_unique(code) }
+    @due.add(league.next_round()?.kick_off)
     for team in league.teams {
       if team.coach is some(coach) { @coach.add(coach) }
     }
@@ -22,6 +24,9 @@ pub type State {
   pub leagues: store.Table<Text, League, store.InMemory, LeagueIndexes> = store.Table(),
   pub plans: store.Table<(Text, Text), Private<Plan>> = store.Table(),  // by coach and league
   pub fixtures: store.Table<(Text, Int), Fixture> = store.Table(),      // by league and number
+
+  // These have their fixtures' keys. They're large and only pile up, so they stay on disk.
+  pub replays: store.Table<(Text, Int), Replay, store.OnDisk> = store.Table(),
 }
 
 pub State is store.Tables
@@ -31,7 +36,7 @@ pub const database = saved_state.Database<State>.new()
 // Takes a coach who deleted her account out of her leagues.
 pub fn State.remove_member(edit self, edit tx: Tx, _member_id: Str) {
   // A new table won't compile until it's listed here.
-  State { leagues: _, plans: _, fixtures: _ } = self
+  State { leagues: _, plans: _, fixtures: _, replays: _ } = self
   _ = @plans.remove_range(:under(tx.user_id))
   for id in @leagues.all_with_key(it => it.coach, tx.user_id).keys() { @leagues.remove(id) }
 }
@@ -41,7 +46,7 @@ pub State is saved_state.Stored {
 
   fn rules(before: State, after: State, edit tx: Tx) {
     // A new table won't compile until it's listed here.
-    State { leagues, plans, fixtures: _ } = after
+    State { leagues, plans, fixtures, replays } = after
 
     only_own_plans = plans.all_changes(before.plans, ((coach, _), _, _) => coach == tx.user_id)
     kept_only_own_plans = tx.keeps_rule("only its coach writes a plan", only_own_plans)
@@ -53,6 +58,28 @@ pub State is saved_state.Stored {
     })
 
     tx.guard_rule("a plan belongs to a coach in its league", plans_have_coaches)
+
+    plans_in_time = plans.all_changes(before.plans, ((_, league_id), _, new) => {
+      new is none or before.leagues.get(league_id)?.is_mid_round(tx.now) != true
+    })
+
+    kept_plans_in_time = tx.keeps_rule("no plan is written after kick-off", plans_in_time)
+    proved require kept_plans_in_time
+
+    results_stand = fixtures.all_old_rows(before.fixtures, fixture => fixture.result is none)
+    kept_results_stand = tx.keeps_rule("a result never changes", results_stand)
+    proved require kept_results_stand
+
+    tx.guard_rule("a replay never changes", replays.all_old_rows(before.replays, _ => false))
+
+    results_are_real = fixtures.all_changes(before.fixtures, (key, _, new) => {
+      result = new?.result else return true
+      result.kick_off <= tx.now
+        and replays.get(key) is some(played)
+        and (result.home_goals, result.away_goals) == (played.goals(:home), played.goals(:away))
+    })
+
+    tx.guard_rule("a result comes after kick-off, and is its replay's score", results_are_real)
 
     tx.guard_rule(
       "a coach is in at most 10 leagues",

@@ -1,7 +1,8 @@
 // These tests break each rule in `State.rules` on purpose. The routes never do, so nothing else
 // would notice if a rule were weakened.
+import ./game/engine
 import ./game/plan { house_plan }
-import ./league { Team }
+import ./league { Result, Round, Team }
 
 // Ann and Bo coach in the league "l", and Ann has a plan.
 fn two_coaches() -> State {
@@ -36,4 +37,44 @@ test "a plan belongs to a coach in its league" {
   expect not is_allowed(two_coaches(), "cy", state => write_plan(edit state, "cy"))
   gift = Private("ann", house_plan())
   expect not is_allowed(two_coaches(), "bo", state => state.plans.put(("bo", "l"), gift))
+}
+
+// Their one fixture kicks off this long after the time of `is_allowed`'s change.
+fn in_season(until_kick_off: Duration) -> State {
+  var state = two_coaches()
+  round = Round { number: 1, kick_off: Moment.epoch() + until_kick_off }
+  _ = state.leagues.update("l", league => { league.phase = :playing(round) })
+  state.fixtures.insert(("l", 1), Fixture { round: 1, home: "a", away: "b" })
+  state
+}
+
+fn record(edit state: State, seed: u64, kick_off: Moment = Moment.epoch(), extra_goals: Int = 0) {
+  played = engine.play(house_plan(), house_plan(), seed)
+  result = Result {
+    kick_off,
+    home_goals: played.goals(:home) + extra_goals,
+    away_goals: played.goals(:away),
+  }
+
+  state.fixtures.put(("l", 1), Fixture { round: 1, home: "a", away: "b", result })
+  state.replays.put(("l", 1), played)
+}
+
+test "no plan is written after kick-off" {
+  expect is_allowed(in_season(1ms), "ann", state => write_plan(edit state, "ann"))
+  expect not is_allowed(in_season(0s), "ann", state => write_plan(edit state, "ann"))
+}
+
+test "a result comes after kick-off, and is its replay's score" {
+  expect is_allowed(in_season(0s), "", state => record(edit state, 1))
+  expect not is_allowed(in_season(0s), "", state => record(edit state, 1, extra_goals: 1))
+  expect not is_allowed(in_season(1s), "", state => record(edit state, 1, Moment.epoch() + 1s))
+}
+
+test "a result and its replay never change" {
+  var played = in_season(0s)
+  record(edit played, 1)
+  expect not is_allowed(played, "", state => record(edit state, 2))
+  expect not is_allowed(played, "", state => state.fixtures.remove(("l", 1)))
+  expect not is_allowed(played, "", state => state.replays.remove(("l", 1)))
 }
