@@ -1,0 +1,141 @@
+// A team's habits, counted from replays. No plan comes in here, so a report can't show one.
+import ./court { Zone }
+import ./pattern { Step }
+import ./plan { Cue }
+import ./replay { End, Event, Kind, Play, Replay, steps_in }
+
+// A match, and which end the scouted team played at.
+pub data Film { end: End, replay: Replay }
+
+pub data Habit { steps: List<Step>, times: Int, goals: Int }
+
+// The sequences of steps that the team played in this kind of play, commonest first.
+pub fn habits(films: [Film], kind: Kind) -> List<Habit> {
+  claim every habit in result {
+    habit.times >= 1 and habit.times == times_played(films, kind, habit.steps)
+  }
+
+  claim every steps: List<Step> {
+    result.count(habit => habit.steps == steps) == min(times_played(films, kind, steps), 1)
+  }
+
+  tally(sightings(films, kind))
+}
+
+spec fn times_played(films: [Film], kind: Kind, steps: [Step]) -> Int {
+  films.sum(film => times_in(film.replay.plays, film.end, kind, steps))
+}
+
+spec fn times_in(plays: [Play], end: End, kind: Kind, steps: [Step]) -> Int {
+  plays.count(
+    play => play.attacking == end and play.kind == kind and steps_in(play.events) == steps
+  )
+}
+
+data Sighting { steps: List<Step>, is_goal: Bool }
+
+spec fn times_seen(seen: [Sighting], steps: [Step]) -> Int { seen.count(it => it.steps == steps) }
+
+fn sightings(films: [Film], kind: Kind) -> List<Sighting> {
+  claim every steps: List<Step> {
+    times_seen(result, steps) == times_played(films, kind, steps)
+  }
+
+  var seen = List<Sighting>()
+  for done, film in films {
+    invariant every steps: List<Step> {
+      times_seen(seen, steps) == times_played(films[..done], kind, steps)
+    }
+
+    seen.append(sightings_in(film.replay.plays, film.end, kind))
+  }
+
+  seen
+}
+
+fn sightings_in(plays: [Play], end: End, kind: Kind) -> List<Sighting> {
+  claim every steps: List<Step> {
+    times_seen(result, steps) == times_in(plays, end, kind, steps)
+  }
+
+  var seen = List<Sighting>()
+  for done, play in plays {
+    invariant every steps: List<Step> {
+      times_seen(seen, steps) == times_in(plays[..done], end, kind, steps)
+    }
+
+    if play.attacking != end or play.kind != kind { continue }
+    is_goal = play.events.any(event => event.action.is_goal())
+    seen.push(Sighting { steps: steps_in(play.events), is_goal })
+  }
+
+  seen
+}
+
+fn tally(seen: [Sighting]) -> List<Habit> {
+  claim every habit in result {
+    habit.times >= 1 and habit.times == times_seen(seen, habit.steps)
+  }
+
+  claim every steps: List<Step> {
+    result.count(habit => habit.steps == steps) == min(times_seen(seen, steps), 1)
+  }
+
+  var found = List<Habit>()
+  for done, sighting in seen {
+    invariant every habit in found {
+      habit.times >= 1 and habit.times == times_seen(seen, habit.steps)
+    }
+
+    invariant every steps: List<Step> {
+      found.count(habit => habit.steps == steps) == min(times_seen(seen[..done], steps), 1)
+    }
+
+    if found.any(habit => habit.steps == sighting.steps) { continue }
+    found.push(Habit {
+      steps: sighting.steps,
+      times: seen.count(it => it.steps == sighting.steps),
+      goals: seen.count(it => it.steps == sighting.steps and it.is_goal),
+    })
+  }
+
+  found.sorted_by(habit => -habit.times)
+}
+
+// The zones have the scouted team's names.
+pub data Lane { from: Zone, to: Zone, times: Int, completed: Int }
+
+// Every lane that the team passed along, commonest first.
+pub fn lanes(films: [Film]) -> List<Lane> {
+  var found = Map<(Zone, Zone), Lane>()
+  for event in events_of(films, is_attacking: true) {
+    :pass(pass) = event.action else continue
+    passer = event.positions.attack.in_role(pass.from) else panic("a passer is on court")
+    receiver = event.positions.attack.in_role(pass.to) else panic("a receiver is on court")
+    (from, to) = (passer.zone, receiver.zone)
+    edit lane = found.get_or_insert((from, to), Lane { from, to, times: 0, completed: 0 })
+    lane.times += 1
+    if pass.outcome == :completed { lane.completed += 1 }
+  }
+
+  found.values().sorted_by(lane => -lane.times)
+}
+
+pub data Pressing { on: Cue, times: Int }
+
+// What set off the team's presses, commonest first.
+pub fn presses(films: [Film]) -> List<Pressing> {
+  var found = Map<Cue, Int>()
+  for event in events_of(films, is_attacking: false) {
+    if event.action is :press(press) { found.increment(press.on) }
+  }
+
+  found.map((on, times) => Pressing { on, times }).sorted_by(pressing => -pressing.times)
+}
+
+fn events_of(films: [Film], is_attacking: Bool) -> List<Event> {
+  films.flat_map(film => {
+    plays = film.replay.plays.filter(play => (play.attacking == film.end) == is_attacking)
+    plays.flat_map(play => play.events)
+  })
+}

@@ -1,0 +1,73 @@
+import ./engine
+import ./plan { Plan, house_plan, random_plan }
+
+// What a spectator would write down for a play, without the code that the report uses.
+fn spectators_notes(play: Play) -> Text {
+  lines = play.events.filter_map(event => match event.action {
+    :pass(pass) => some("{pass.from.name} passes to {pass.to.name}")
+    :run(move) => some("{move.by.name} runs to {move.to}")
+    :carry(move) => some("{move.by.name} carries to {move.to}")
+    :shot(shot) => some("{shot.by.name} shoots")
+    else => none
+  })
+
+  lines.join(", ")
+}
+
+fn script(steps: [Step]) -> Text { steps.map(step => "{step}").join(", ") }
+
+test "a report has the team's own patterns, as often as a spectator saw them" (
+  ours: u64,
+  theirs: u64,
+) {
+  set_time_limit(120s)
+  (scouted, rival) = (random_plan(ours), random_plan(theirs))
+  films = [
+    Film { end: :home, replay: engine.play(scouted, rival, ours) },
+    Film { end: :away, replay: engine.play(rival, scouted, theirs) },
+  ]
+
+  own = films.flat_map(film => film.replay.plays.filter(play => play.attacking == film.end))
+  for kind in [Kind.pattern, Kind.broken_off] {
+    var seen = Map<Text, (Int, Int)>()
+    for play in own.filter(it => it.kind == kind) {
+      edit counts = seen.get_or_insert(spectators_notes(play), (0, 0))
+      counts.0 += 1
+      counts.1 += play.events.count(it => it.action is :shot(shot) and shot.outcome == :goal)
+    }
+
+    report = habits(films, kind)
+    expect Map.of(report, habit => (script(habit.steps), (habit.times, habit.goals))) == seen
+    expect report.size == seen.size and report.map(habit => -habit.times).is_sorted()
+  }
+
+  for habit in habits(films, :pattern) {
+    expect scouted.patterns.any(written => written.steps == habit.steps)
+  }
+
+  for habit in habits(films, :broken_off) {
+    expect scouted.patterns.any(
+      written => script(written.steps).starts_with(script(habit.steps) + ", ")
+    )
+  }
+
+  passes = own
+    .flat_map(play => play.events)
+    .filter_map(it => if it.action is :pass(pass) { pass.outcome } else { none })
+  expect lanes(films).sum(lane => lane.times) == passes.size
+  expect lanes(films).sum(lane => lane.completed) == passes.count(outcome => outcome == :completed)
+  expect presses(films).all(pressing => scouted.press.any(trigger => trigger.on == pressing.on))
+}
+
+test "the house's habits can all be found in one match" {
+  played = engine.play(house_plan(), Plan { ..house_plan(), press: [] }, 1)
+  films = [Film { end: :home, replay: played }]
+  expect habits(films, :pattern).size == house_plan().patterns.size
+  expect lanes(films).any(lane => "{lane.from} {lane.to}" == "a4 b7")
+
+  times = played.plays.sum(play => play.events.count(event => event.action is :press(_)))
+  expect presses(films) == [Pressing { on: :back_pass, times }]
+  expect presses([Film { end: :away, replay: played }]).is_empty()
+}
+
+expect habits([], :pattern).is_empty() and lanes([]).is_empty()
