@@ -14,6 +14,7 @@ import server/saved_state_disk
 import ./access
 import ./accounts
 import ./coaching
+import ./practice
 import ./leagues
 import ./matches
 import ./state { database }
@@ -25,6 +26,7 @@ fn add_routes(edit router: http.Router<Text>) {
   accounts.add_routes(edit router)
   leagues.add_routes(edit router)
   coaching.add_routes(edit router)
+  practice.add_routes(edit router)
   matches.add_routes(edit router)
   router.health("/healthz", () => true)
 }

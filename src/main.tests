@@ -80,21 +80,36 @@ test "when two coaches want the last place, only one gets it" with scenarios {
   })
 }
 
-test "a coach starts with the house plan, writes her own and practises it" with scenarios {
+test "a coach starts with the house plan, and writes her own" with scenarios {
   with_server(() => {
     ann = sign_up("ann")
     path = path_of(found_league(ann))
     expect json.decode<Plan>(ann.get("{path}/plan").body) == house_plan()
-    before = ann.get("{path}/practice?seed=7").body
 
     expect ann.put("{path}/plan", plan_for(one_two)).status() == 204
     expect ann.get("{path}/plan").text_at("patterns.0.steps.1") == "fixo runs to d6"
-    after = ann.get("{path}/practice?seed=7").body
-    expect after != before and after == ann.get("{path}/practice?seed=7").body
 
     refused = ann.put("{path}/plan", plan_for(one_two).replace("fixo shoots", "left shoots"))
     expect refused.status() == 400 and refused.text_at("field") == "patterns[0].steps"
     expect sign_up("bo").put("{path}/plan", plan_for(one_two)).status() == 404
+  })
+}
+
+test "a practice goes by the two plans and the seed that are sent" with scenarios {
+  with_server(() => {
+    ann = sign_up("ann")
+    (ours, theirs) = (plan_for(one_two), plan_for("left shoots"))
+    bodies = [
+      "\{\"plan\":{ours}}",
+      "\{\"plan\":{theirs}}",
+      "\{\"plan\":{ours},\"seed\":7}",
+      "\{\"plan\":{ours},\"opponent\":{theirs}}",
+    ]
+
+    replies = bodies.map(body => ann.post("/practice/replay", body))
+    expect replies.all(reply => reply.int_at("plays.size") == 10)
+    expect Set.of(replies.map(reply => reply.body)).size == 4
+    expect ann.post("/practice/replay", bodies[0]).body == replies[0].body
   })
 }
 
