@@ -17,6 +17,7 @@ import ./coaching
 import ./practice
 import ./leagues
 import ./matches
+import ./reports
 import ./state { database }
 
 // A saved plan is read only for its own coach, or to play her team's match.
@@ -28,6 +29,7 @@ fn add_routes(edit router: http.Router<Text>) {
   coaching.add_routes(edit router)
   practice.add_routes(edit router)
   matches.add_routes(edit router)
+  reports.add_routes(edit router)
   router.health("/healthz", () => true)
 }
 

@@ -230,6 +230,33 @@ test "whatever fails at kick-off, the match is played once and its result stands
   })
 }
 
+test "a rival scouts what was played, and never what was only planned" with scenarios {
+  with_server(() => {
+    (ann, bo, path) = start_derby()
+    scouting = "{path}/teams/{ann.get(path).text_at("my_team")}/scouting"
+    expect ann.put("{path}/plan", plan_for(one_two)).status() == 204
+    expect bo.get(scouting).int_at("patterns.size") == 0
+
+    wait(2m)
+    expect ann.put("{path}/plan", plan_for("left carries to b6,left shoots")).status() == 204
+    report = bo.get(scouting)
+    times =
+      replay_of(bo, path, 1).plays.count(play => play.attacking == :home and play.kind == :pattern)
+    expect report.int_at("patterns.size") == 1 and report.int_at("patterns.0.times") == times
+    expect report.json_at("patterns.0.steps") == json.encode(steps(one_two))
+    expect not report.contains("left carries")
+
+    // Ann is away in the second match.
+    wait(day * 7)
+    expect bo.get(scouting).int_at("patterns.size") == 2
+    latest = bo.get("{scouting}?last=1")
+    expect latest.json_at("matches") == "[2]" and latest.int_at("patterns.size") == 1
+    expect latest.text_at("patterns.0.steps.0") == "left carries to b6"
+    expect bo.get("{path}/teams/nobody/scouting").status() == 404
+    expect sign_up("cy").get(scouting).status() == 404
+  })
+}
+
 test "an old session needs the password to delete the account" with scenarios {
   with_server(() => {
     ann = sign_up("ann")
