@@ -196,6 +196,7 @@ test "a round is played each week at kick-off, and its replay keeps the laws" wi
     wait(1m)
     expect matches_played(bo, path) == 2 and not ann.get(path).contains("next_round")
     expect replay_of(ann, path, 1) == played
+    expect ann.get("{path}/table").int_at("teams.0.played") == 2
   })
 }
 

@@ -9,6 +9,7 @@ import ./league { Fixture, League }
 import ./leagues
 import ./schedule
 import ./season
+import ./standings { Standing }
 import ./state { database }
 import ./watching { ReplayPage, Wanted }
 
@@ -16,6 +17,7 @@ pub fn add_routes(edit router: http.Router<Text>) {
   router.write("POST /leagues/:id/season", start)
   router.read("GET /leagues/:id/matches", list)
   router.read("GET /leagues/:id/matches/:number/replay", replay)
+  router.read("GET /leagues/:id/table", show_table)
   router.background(() => {
     jobs.when_due(database, state => state.leagues.times(it => it.due), season.play_round)
   })
@@ -76,5 +78,14 @@ fn replay(
   database.read(request, state => {
     _ = access.seat(state, caller.id, id)
     watching.page(error.found(state.replays.get((id, number))), wanted)
+  })
+}
+
+data LeagueTable is Json { teams: List<Standing> }
+
+fn show_table(caller: SignedIn<Text>, request: Request, id: Str) -> LeagueTable {
+  database.read(request, state => {
+    teams = access.seat(state, caller.id, id).league.teams
+    LeagueTable { teams: standings.standings(teams, state.fixtures.all().under(id).values()) }
   })
 }
