@@ -41,3 +41,14 @@ pub fn Seat.require_organiser(self) {
     fail error.forbidden("Only the league's organiser can do that.", code: "not_organiser")
   }
 }
+
+// The coach of a team that this seat may take out of the league: its own, or before the season any
+// other, if it's the organiser's.
+pub fn Seat.coach_to_remove(self, user_id: Str, team_id: Str) -> Text {
+  team = error.found(@league.teams.first_where(it => it.id == team_id))
+  if team.coach is some(coach) and (coach == user_id or @league.may_expel(user_id)) { return coach }
+  fail error.forbidden(
+    "Only the organiser removes another's team, and only before the season.",
+    code: "not_your_team",
+  )
+}

@@ -25,6 +25,7 @@ pub type Phase =
   | open(Text)      // Whoever has this invitation code may join.
   | playing(Round)  // This round is the next.
   | finished
+  | abandoned(Moment)  // Its last coach has left, and more of it is to be deleted at this time.
 
 pub data Result { kick_off: Moment, home_goals: Int, away_goals: Int }
 
@@ -55,6 +56,15 @@ pub fn League.next_round(self) -> Round? {
   if @phase is :playing(round) { round } else { none }
 }
 
+// When the server next has work to do for this league.
+pub fn League.due(self) -> Moment? {
+  match @phase {
+    :playing(round) => round.kick_off
+    :abandoned(time) => time
+    :open(_) | :finished => none
+  }
+}
+
 // From kick-off until the server has played the round, which is usually an instant.
 pub fn League.is_mid_round(self, now: Moment) -> Bool {
   @next_round() is some(round) and now >= round.kick_off
@@ -75,6 +85,8 @@ pub fn League.kick_off_of(self, fixture: Fixture) -> Moment {
 // The coach who has been in the league longest.
 pub fn League.organiser(self) -> Text? { @teams.filter_map(team => team.coach).first() }
 
+pub fn League.may_expel(self, coach: Str) -> Bool { @phase is :open(_) and @organiser() == coach }
+
 pub fn League.add_team(edit self, id: Str, name: Name, coach: Str) {
   if @team_of(coach) is not none {
     fail error.conflict("You already have a team in this league.", code: "already_joined")
@@ -90,4 +102,19 @@ pub fn League.add_team(edit self, id: Str, name: Name, coach: Str) {
   }
 
   @teams.push(Team { id, name, coach })
+}
+
+// Before the season her team goes with her, and the invitation is replaced so that she can't use it
+// again. After that the house takes the team over, so that the fixtures still stand.
+pub fn League.remove_coach(edit self, coach: Str, now: Moment) {
+  if @phase is :open(_) {
+    @teams.retain(team => team.coach != coach)
+    @phase = :open(new_invitation())
+  }
+
+  for edit team in @teams {
+    if team.coach == coach { team.coach = none }
+  }
+
+  if @organiser() is none { @phase = :abandoned(now) }
 }

@@ -12,6 +12,7 @@ pub fn add_routes(edit router: http.Router<Text>) {
   router.write("POST /teams", join)
   router.read("GET /leagues", list)
   router.read("GET /leagues/:id", show)
+  router.write("DELETE /leagues/:id/teams/:team", leave)
 }
 
 pub data TeamView { id: Text, name: Text, has_coach: Bool }
@@ -77,4 +78,15 @@ fn list(caller: SignedIn<Text>, request: Request) -> LeagueList {
 
 fn show(caller: SignedIn<Text>, request: Request, id: Str) -> LeagueView {
   database.read(request, state => view(id, access.seat(state, caller.id, id).league, caller.id))
+}
+
+fn leave(caller: SignedIn<Text>, request: Request, id: Str, team: Str) -> Response {
+  database.write(request, caller, (state, tx) => {
+    seat = access.seat(state, tx.user_id, id)
+    coach = seat.coach_to_remove(tx.user_id, team)
+    seat.league.require_between_rounds(tx.now)
+    state.remove_coach(id, coach, tx.now)
+    if coach != tx.user_id { tx.withhold_stored_responses(coach) }
+    http.empty(204)
+  })
 }

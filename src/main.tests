@@ -258,6 +258,46 @@ test "a rival scouts what was played, and never what was only planned" with scen
   })
 }
 
+fn team_path(coach: TestClient, path: Str) -> Text {
+  "{path}/teams/{coach.get(path).text_at("my_team")}"
+}
+
+test "a coach whom the organiser removed can't come back by the old invitation" with scenarios {
+  with_server(() => {
+    (ann, bo) = (sign_up("ann"), sign_up("bo"))
+    league = found_league(ann)
+    path = path_of(league)
+    expect join_league(bo, league, "Homa").status() == 201
+    expect bo.put("{path}/plan", plan_for(one_two)).status() == 204
+    expect bo.delete(team_path(ann, path)).status() == 403
+    expect ann.delete(team_path(bo, path)).status() == 204
+
+    expect bo.get(path).status() == 404 and join_league(bo, league, "Homa").status() == 404
+    expect join_league(bo, ann.get(path), "Homa").status() == 201
+    expect json.decode<Plan>(bo.get("{path}/plan").body) == house_plan()
+  })
+}
+
+test "the house takes over from a coach who leaves mid-season" with scenarios {
+  with_server(() => {
+    (ann, bo, path) = start_derby()
+    expect ann.delete(team_path(bo, path)).status() == 403
+    expect ann.put("{path}/plan", plan_for(one_two)).status() == 204
+    expect ann.delete("/me").status() == 204
+
+    wait(2m)
+    league = bo.get(path)
+    expect league.json_at("is_organiser") == "true"
+      and league.json_at("teams.0.has_coach") == "false"
+    report = bo.get("{path}/teams/{league.text_at("teams.0.id")}/scouting")
+    expect report.contains("pivot runs to b7") and not report.contains("fixo runs to d6")
+
+    expect bo.delete(team_path(bo, path)).status() == 204
+    wait(1m)
+    expect bo.get(path).status() == 404 and bo.get("/leagues").int_at("leagues.size") == 0
+  })
+}
+
 test "an old session needs the password to delete the account" with scenarios {
   with_server(() => {
     ann = sign_up("ann")

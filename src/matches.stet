@@ -19,7 +19,7 @@ pub fn add_routes(edit router: http.Router<Text>) {
   router.read("GET /leagues/:id/matches/:number/replay", replay)
   router.read("GET /leagues/:id/table", show_table)
   router.background(() => {
-    jobs.when_due(database, state => state.leagues.times(it => it.due), season.play_round)
+    jobs.when_due(database, state => state.leagues.times(it => it.due), season.tend)
   })
 }
 

@@ -35,11 +35,19 @@ pub fn start(
   league
 }
 
+// Does the work that a league has due.
+pub fn tend(edit state: State, edit tx: Tx, id: Str) {
+  league = state.leagues.get(id) else panic("a league that's due is there")
+  match league.phase {
+    :playing(round) => play_round(edit state, edit tx, id, league, round)
+    :abandoned(_) => delete_some(edit state, id, league, tx.now)
+    :open(_) | :finished => panic("such a league is never due")
+  }
+}
+
 // Plays a league's next round. It's one change, so the results, the replays and the date of the
 // round after it are saved together or not at all.
-pub fn play_round(edit state: State, edit tx: Tx, id: Str) {
-  var league = state.leagues.get(id) else panic("a league that's due is there")
-  round = league.next_round() else panic("a league that's due has a round to play")
+fn play_round(edit state: State, edit tx: Tx, id: Str, take league: League, round: Round) {
   fixtures = state.fixtures.all().under(id).to_list()
   for (key, fixture) in fixtures {
     if fixture.round != round.number { continue }
@@ -73,4 +81,19 @@ fn record(edit state: State, key: (Text, Int), result: Result, take played: Repl
   fixture.result = result
   state.fixtures.put(key, fixture)
   state.replays.insert(key, played)
+}
+
+const matches_deleted_at_once = 6
+
+// Replays are large, and other writers wait for this, so a league goes a few matches at a time.
+fn delete_some(edit state: State, id: Str, take league: League, now: Moment) {
+  keys = state.fixtures.all().under(id).limit(matches_deleted_at_once).keys()
+  if keys.is_empty() { return state.leagues.remove(id) }
+  for key in keys {
+    state.fixtures.remove(key)
+    state.replays.remove(key)
+  }
+
+  league.phase = :abandoned(now + 1ms)
+  state.leagues.put(id, league)
 }

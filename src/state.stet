@@ -13,7 +13,7 @@ pub data LeagueIndexes { coach: store.Index<Text>, invitation: store.Index<Text>
 pub LeagueIndexes is store.Indexes<Text, League> {
   fn add_keys(edit self, _id: Text, league: League) {
     if league.invitation() is some(code) { @invitation.add_unique(code) }
-    @due.add(league.next_round()?.kick_off)
+    @due.add(league.due())
     for team in league.teams {
       if team.coach is some(coach) { @coach.add(coach) }
     }
@@ -37,8 +37,18 @@ pub const database = saved_state.Database<State>.new()
 pub fn State.remove_member(edit self, edit tx: Tx, _member_id: Str) {
   // A new table won't compile until it's listed here.
   State { leagues: _, plans: _, fixtures: _, replays: _ } = self
-  _ = @plans.remove_range(:under(tx.user_id))
-  for id in @leagues.all_with_key(it => it.coach, tx.user_id).keys() { @leagues.remove(id) }
+  for id in @leagues.all_with_key(it => it.coach, tx.user_id).keys() {
+    @remove_coach(id, tx.user_id, tx.now)
+  }
+}
+
+pub fn State.remove_coach(edit self, league_id: Str, coach: Str, now: Moment) {
+  @plans.remove((coach, league_id))
+  _ = @leagues.update(league_id, league => league.remove_coach(coach, now))
+}
+
+fn State.is_abandoned(self, league_id: Str) -> Bool {
+  @leagues.get(league_id) is some(league) and league.phase is :abandoned(_)
 }
 
 pub State is saved_state.Stored {
@@ -48,7 +58,14 @@ pub State is saved_state.Stored {
     // A new table won't compile until it's listed here.
     State { leagues, plans, fixtures, replays } = after
 
-    only_own_plans = plans.all_changes(before.plans, ((coach, _), _, _) => coach == tx.user_id)
+    // An organiser who removes a team before the season removes its plan too.
+    only_own_plans = plans.all_changes(before.plans, ((coach, league_id), _, new) => {
+      coach == tx.user_id
+        or (new is none
+          and before.leagues.get(league_id) is some(league)
+          and league.may_expel(tx.user_id))
+    })
+
     kept_only_own_plans = tx.keeps_rule("only its coach writes a plan", only_own_plans)
     proved require kept_only_own_plans
 
@@ -66,11 +83,18 @@ pub State is saved_state.Stored {
     kept_plans_in_time = tx.keeps_rule("no plan is written after kick-off", plans_in_time)
     proved require kept_plans_in_time
 
-    results_stand = fixtures.all_old_rows(before.fixtures, fixture => fixture.result is none)
+    results_stand = fixtures.all_changes(before.fixtures, ((league_id, _), was, new) => {
+      was?.result is none or (new is none and before.is_abandoned(league_id))
+    })
+
     kept_results_stand = tx.keeps_rule("a result never changes", results_stand)
     proved require kept_results_stand
 
-    tx.guard_rule("a replay never changes", replays.all_old_rows(before.replays, _ => false))
+    replays_stand = replays.all_changes(before.replays, ((league_id, _), was, new) => {
+      was is none or (new is none and before.is_abandoned(league_id))
+    })
+
+    tx.guard_rule("a replay never changes", replays_stand)
 
     results_are_real = fixtures.all_changes(before.fixtures, (key, _, new) => {
       result = new?.result else return true

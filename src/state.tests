@@ -3,6 +3,7 @@
 import ./game/engine
 import ./game/plan { house_plan }
 import ./league { Result, Round, Team }
+import ./season
 
 // Ann and Bo coach in the league "l", and Ann has a plan.
 fn two_coaches() -> State {
@@ -77,4 +78,36 @@ test "a result and its replay never change" {
   expect not is_allowed(played, "", state => record(edit state, 2))
   expect not is_allowed(played, "", state => state.fixtures.remove(("l", 1)))
   expect not is_allowed(played, "", state => state.replays.remove(("l", 1)))
+}
+
+test "the organiser removes another's plan only before the season, and never writes it" {
+  var open = two_coaches(), started = in_season(1h)
+  write_plan(edit open, "bo")
+  write_plan(edit started, "bo")
+  expect is_allowed(open, "ann", state => state.plans.remove(("bo", "l")))
+  expect not is_allowed(started, "ann", state => state.plans.remove(("bo", "l")))
+  expect not is_allowed(two_coaches(), "ann", state => write_plan(edit state, "bo"))
+}
+
+test "a league's rows are all deleted once its last coach has gone" {
+  var state = in_season(0s), tx = saved_state.fake_tx("", Moment.epoch())
+  record(edit state, 1)
+  for number in 2..20 {
+    state.fixtures.insert(("l", number), Fixture { round: 2, home: "b", away: "a" })
+  }
+
+  for coach in ["ann", "bo"] {
+    expect not state.is_abandoned("l")
+    var hers = saved_state.fake_tx(coach, Moment.epoch())
+    state.remove_member(edit hers, coach)
+  }
+
+  while state.leagues.has("l") {
+    before = copy state
+    season.tend(edit state, edit tx, "l")
+    saved_state.run_rules(before, state, edit tx)
+  }
+
+  expect tx.broken_rule is none
+  expect state.plans.size() + state.fixtures.size() + state.replays.size() == 0
 }
