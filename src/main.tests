@@ -110,6 +110,8 @@ test "a practice goes by the two plans and the seed that are sent" with scenario
     expect replies.all(reply => reply.int_at("plays.size") == 10)
     expect Set.of(replies.map(reply => reply.body)).size == 4
     expect ann.post("/practice/replay", bodies[0]).body == replies[0].body
+    score = "Reds {replies[0].int_at("home_goals")}, Blues {replies[0].int_at("away_goals")}"
+    expect ann.post("/practice/commentary", bodies[0]).body.ends_with("Full time: {score}\n")
   })
 }
 
@@ -188,6 +190,7 @@ test "a round is played each week at kick-off, and its replay keeps the laws" wi
     wait(20s)
     played = replay_of(bo, path, 1)
     referee.audit(played)
+    expect bo.get("{path}/matches/1/commentary").body.starts_with("ann's team v Homa\n")
     expect bo.get("{path}/matches").int_at("matches.0.home.goals") == played.goals(:home)
     expect sign_up("cy").get("{path}/matches/1/replay").status() == 404
 

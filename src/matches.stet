@@ -5,6 +5,7 @@ import server/http { Request, Response, SignedIn }
 import server/jobs
 import server/verbs { Verbs }
 import ./access
+import ./game/commentary { Club }
 import ./league { Fixture, League }
 import ./leagues
 import ./schedule
@@ -17,6 +18,7 @@ pub fn add_routes(edit router: http.Router<Text>) {
   router.write("POST /leagues/:id/season", start)
   router.read("GET /leagues/:id/matches", list)
   router.read("GET /leagues/:id/matches/:number/replay", replay)
+  router.read("GET /leagues/:id/matches/:number/commentary", tell)
   router.read("GET /leagues/:id/table", show_table)
   router.background(() => {
     jobs.when_due(database, state => state.leagues.times(it => it.due), season.tend)
@@ -79,6 +81,23 @@ fn replay(
     _ = access.seat(state, caller.id, id)
     watching.page(error.found(state.replays.get((id, number))), wanted)
   })
+}
+
+fn tell(caller: SignedIn<Text>, request: Request, id: Str, number: Int) -> Response {
+  text = database.read(request, state => {
+    league = access.seat(state, caller.id, id).league
+    fixture = error.found(state.fixtures.get((id, number)))
+    played = error.found(state.replays.get((id, number)))
+    commentary.tell(played, club(league, fixture.home), club(league, fixture.away))
+  })
+
+  http.text(200, text)
+}
+
+fn club(league: League, team_id: Str) -> Club {
+  place = league.teams.find_where(team => team.id == team_id)
+    else panic("a fixture's teams are in its league")
+  Club { name: league.teams[place].name, place }
 }
 
 data LeagueTable is Json { teams: List<Standing> }

@@ -1,7 +1,8 @@
 // The route for trying a plan out. Nothing is saved, so nobody can scout a practice.
 import json { Json }
-import server/http { Request, SignedIn }
+import server/http { Request, Response, SignedIn }
 import server/verbs { Verbs }
+import ./game/commentary { Club }
 import ./game/engine
 import ./game/plan { Plan }
 import ./game/replay { Replay }
@@ -10,6 +11,9 @@ import ./watching { ReplayPage, Wanted }
 pub fn add_routes(edit router: http.Router<Text>) {
   // allow(mass-assignment): these plans are only played, and never stored.
   router.read("POST /practice/replay", show_replay)
+
+  // allow(mass-assignment): the same.
+  router.read("POST /practice/commentary", show_commentary)
 }
 
 // `plan` is at home. The opponent is the house, or the coach's own guess at a rival's plan.
@@ -17,7 +21,7 @@ data Practice is Json { plan: Plan, opponent: Plan? = none, seed: u64 = 0 }
 
 fn Practice.play(self) -> Replay { engine.play(@plan, @opponent else plan.house_plan(), @seed) }
 
-// Its list of ports leaves out the store, so a practice can't show anyone's saved plan.
+// These handlers' lists of ports leave out the store, so a practice can't show anyone's saved plan.
 fn show_replay(
   _: SignedIn<Text>,
   request: Request,
@@ -25,4 +29,9 @@ fn show_replay(
   wanted: Wanted,
 ) -> ReplayPage uses tasks {
   request.compute(() => watching.page(practice.play(), wanted))
+}
+
+fn show_commentary(_: SignedIn<Text>, request: Request, practice: Practice) -> Response uses tasks {
+  (home, away) = (Club { name: "Reds", place: 0 }, Club { name: "Blues", place: 1 })
+  http.text(200, request.compute(() => commentary.tell(practice.play(), home, away)))
 }
