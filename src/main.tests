@@ -1,6 +1,8 @@
 // These tests run the real server on a simulated network, disk and clock.
 import json
 import tasks
+import server/access_test { Customer }
+import server/request_search
 import server/scenarios { Reply, TestClient, anonymous, as_user, day, kill, start, wait }
 import server/two_worlds
 import ./game/pattern { Pattern, Steps, steps }
@@ -12,6 +14,11 @@ fn with_server(scenario: fn()) { scenarios.run(main, scenario) }
 
 fn sign_up(name: Str) -> TestClient {
   as_user(name).with_login(anonymous().post("/join", "name={name}&password={name}+password", :form))
+}
+
+fn log_in(name: Str) -> TestClient {
+  as_user(name)
+    .with_login(anonymous().post("/login", "name={name}&password={name}+password", :form))
 }
 
 fn found_league(coach: TestClient) -> Reply {
@@ -308,4 +315,33 @@ test "an old session needs the password to delete the account" with scenarios {
     expect ann.delete("/me").status() == 403
     expect ann.call("DELETE", "/me", `{"password":"ann password"}`).status() == 204
   })
+}
+
+// A coach with one league that's still open, and one that has played a match against the house.
+fn set_up_customer(name: Str) -> Customer {
+  (coach, spare, friend) = (sign_up(name), log_in(name), sign_up("{name}-friend"))
+  path = path_of(found_league(coach))
+  _ = coach.put("{path}/plan", plan_for(one_two))
+  _ = start_season(coach, path)
+  wait(2m)
+  _ = coach.get("{path}/matches/1/replay?limit=1")
+
+  _ = join_league(friend, found_league(coach), "{name}'s friends")
+  Customer { people: [coach, friend], leavers: [(spare, spare.new_request("POST", "/logout", ""))] }
+}
+
+// This finds every route by itself, and fails if one league's coaches can see or change another's.
+test "each route keeps leagues apart" with scenarios {
+  set_time_limit(10m)
+  access_test.run(with_server, set_up_customer, [
+    :shared_input("POST /teams", "invitation"),
+    :untested("/practice/*"),  // These can't reach the store.
+  ])
+}
+
+// This sends generated requests, and fails if one breaks a rule in state.stet, panics or gets
+// a 500.
+test "no sequence of requests breaks a rule" (seed: request_search.Seed) with scenarios {
+  set_time_limit(10m)
+  request_search.run(with_server, seed, set_up_customer)
 }
