@@ -6,7 +6,7 @@ import server/request_search
 import server/scenarios { Reply, TestClient, anonymous, as_user, day, kill, start, wait }
 import server/two_worlds
 import ./game/pattern { Pattern, Steps, steps }
-import ./game/plan { Plan, house_plan }
+import ./game/plan { Plan, house_plan, random_plan }
 import ./game/referee
 import ./game/replay { Replay }
 
@@ -314,6 +314,32 @@ test "an old session needs the password to delete the account" with scenarios {
     wait(day)
     expect ann.delete("/me").status() == 403
     expect ann.call("DELETE", "/me", `{"password":"ann password"}`).status() == 204
+  })
+}
+
+test "the largest league plays a whole season, with new plans every week" with scenarios {
+  set_time_limit(5m)
+  with_server(() => {
+    ann = sign_up("ann")
+    league = found_league(ann)
+    path = path_of(league)
+    for i in 0..11 {
+      wait(1h)  // Sign-ups from one address are paced.
+      expect join_league(sign_up("coach{i}"), league, "Team {i}").status() == 201
+    }
+
+    expect start_season(ann, path).status() == 201
+    for round in 1..=22 {
+      coach = log_in("ann")  // A session doesn't last a season.
+      expect coach.put("{path}/plan", json.encode(random_plan(u64(round)))).status() == 204
+      wait(if round == 1 { 2m } else { day * 7 })
+      expect matches_played(log_in("ann"), path) == 6 * round
+    }
+
+    coach = log_in("ann")
+    expect coach.get("{team_path(coach, path)}/scouting").int_at("matches.size") == 22
+    standings = coach.get("{path}/table")
+    for place in 0..12 { expect standings.int_at("teams.{place}.played") == 22 }
   })
 }
 

@@ -1,13 +1,15 @@
-// Runs the built server on real sockets and files.
+// Runs the built server on real sockets and files: a match between the largest plans, which is
+// still there after a kill.
 import exec
 import json { Json }
 import settings
+import tasks
 import unix
 import web
 
-data Login is Json { name: Text, password: Text }
 data Joined is Json { token: Text }
-data League is Json { id: Text }
+data League is Json { id: Text, my_team: Text }
+data Report is Json { matches: List<Int>, patterns: List<json.RawJson> }
 
 // Starts the server, and waits until it says that it's ready.
 fn start() -> exec.Child {
@@ -18,14 +20,57 @@ fn start() -> exec.Child {
   server
 }
 
+// Twelve patterns of eight steps, with the longest names, and six triggers.
+fn largest_plan() -> Text {
+  posts = `
+    {"fixo": {"starter": 2, "deputy": 6, "attack": "c2", "defend": "c2"},
+    "left": {"starter": 3, "deputy": 7, "attack": "a3", "defend": "b3"},
+    "right": {"starter": 4, "deputy": 8, "attack": "e3", "defend": "d3"},
+    "pivot": {"starter": 5, "deputy": 9, "attack": "c6", "defend": "c5"}}
+    `
+
+  patterns = List.filled_by(12, i => {
+    steps = "fixo passes to left,left passes to fixo,".repeat(3)
+      + "pivot runs to {["b", "c", "d"][i % 3]}{4 + i / 3},fixo passes to pivot"
+
+    json.object()
+      .put("name", "n".repeat(120))
+      .put("steps", steps.split(',').map(step => "{step}"))
+      .finish()
+  })
+
+  press = List.filled(6, `{"on":"turnover","cut":"pivot"}`).join(",")
+  "\{\"posts\":{posts},\"patterns\":[{patterns.join(",")}],\"press\":[{press}]}"
+}
+
 fn main() {
   url = settings.url("URL") else panic("URL isn't set")
-  var api = web.Client { site: web.site(url) }
-  server = start()
-  login = Login { name: "ann", password: "a long password" }
-  token = api.post_json<Joined>("/join", json.encode(login)).token
+  var api = web.Client { site: web.site(url) }, server = start()
+  token = api.post_json<Joined>("/join", `{"name":"ann","password":"a long password"}`).token
   api.auth = web.bearer_from_secret(copy token, url)
-  _ = api.post_json<League>("/leagues", `{"name":"Winter break","team":"Simorgh"}`)
+
+  league = api.post_json<League>("/leagues", `{"name":"Winter break","team":"Simorgh"}`)
+  _ = api.request("/leagues/{league.id}/plan", web.Request {
+    method: "PUT",
+    body: :json(largest_plan()),
+  })
+
+  season = json.object().put("first_kick_off", Clock.now() + 5s).finish()
+  _ = api.post_json<League>("/leagues/{league.id}/season", season)
+
+  scouting: Url = "/leagues/{league.id}/teams/{league.my_team}/scouting"
+  deadline = Clock.monotonic() + 60s
+  while api.get_json<Report>(scouting).matches.is_empty() {
+    if Clock.monotonic() > deadline { panic("the match wasn't played") }
+    _ = tasks.sleep(200ms)
+  }
+
+  if api.get_json<Report>(scouting).patterns.is_empty() { panic("no pattern was scouted") }
+  replay: Url = "/leagues/{league.id}/matches/1/replay?limit=2000"
+  before = api.get(replay).body
+  _ = exec.stop(server, :kill, 0s)
+  server = start()
+  if api.get(replay).body != before { panic("the replay changed") }
 
   // On Windows, :term is a kill.
   stopped = exec.stop(server, :term, 10s)
