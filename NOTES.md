@@ -17,3 +17,35 @@ SPEC.md is a short brief, so these are decided for now, and the owner may want t
 5. Each fixture is played once, with the plans as they stood at kick-off, and its result never
    changes.
 6. Nobody outside my league can see anything of it.
+
+## Other rules
+Leagues
+- A league has up to 12 teams, a coach has one team in it, and she can be in up to 10 leagues.
+- Team names in a league differ by more than case. "House Five" is kept for the house.
+- The organiser is the coach who has been in the league longest.
+- A league is one season, and nobody joins once it has started. The first kick-off is within a year.
+- Every team plays every other at home and away. The house makes up an odd number of teams.
+- A win is three points and a draw one. Ties go by goal difference, goals, and then joining order.
+- A coach who has written no plan plays by the house plan. So does a team whose coach left
+  mid-season or deleted her account, from then on, even for a round that's overdue.
+- When a coach leaves before the season, her team goes too, and the invitation is replaced.
+- When its last coach leaves, a league is deleted, with its results and replays.
+- From kick-off until the round has been played, changing a plan or leaving gets 409 `mid_round`.
+- After an outage the overdue round is played at once. Later ones are put off by whole weeks if
+  they'd leave less than a day to scout.
+
+Matches
+- A match is two halves of 20 minutes, in beats of three seconds. A kick takes a beat. A player
+  covers one zone in a beat, or two in a pattern's run or a press if her energy is 35 or more.
+- The keeper stays at c1, can cut out passes, and is never tackled. Patterns leave her out.
+- A foul in b8, c8, d8 or c7 is a penalty. Otherwise a team's sixth foul of a half, and each later
+  one, is a ten-metre kick. A free kick from row 6 on is shot at goal. The player who was fouled
+  takes it, or her substitute does.
+- A red card or a second yellow leaves that role empty for two minutes, or until the team concedes
+  while it's outnumbered. Cards don't carry over to the next match.
+- A team that's down to three players doesn't tackle, so it never has fewer.
+- A pattern isn't drawn while one of its roles is empty. With none left, the team dribbles and
+  shoots, which isn't scouted as a pattern.
+- A player is rotated only if her partner has at least 10 more energy.
+- The first trigger that fits starts a press, and no other fires until that press ends.
+- The pass that gets the ball to a pattern's starter counts in `lanes`, and not in the pattern.
