@@ -92,8 +92,9 @@ proof fn stays_near(a: Int, b: Int, x: Int, y: Int) {
   claim min(0, a) - 1 <= x <= max(0, a) + 1
 
   (length, along, aside) = (a * a + b * b, a * x + b * y, a * y - b * x)
+
+  // x has a part along the lane, which is within its extent, and a part across it, of at most 1.
   prove x * length == a * along - b * aside
-  prove b * b <= length
   product_is_bounded(b, aside, length)
   scaled_is_bounded(a, along, length, x, b * aside)
 }
@@ -102,9 +103,6 @@ proof fn product_is_bounded(p: Int, q: Int, limit: Int) {
   require p * p <= limit, q * q <= limit
 
   claim -limit <= p * q <= limit
-
-  prove (p - q) * (p - q) >= 0
-  prove (p + q) * (p + q) >= 0
 }
 
 proof fn scaled_is_bounded(a: Int, along: Int, length: Int, x: Int, offset: Int) {

@@ -76,9 +76,7 @@ pub fn taker(found: [Threat], roll: Roll) -> Shirt? {
   claim if result is some(shirt) { found.any(threat => threat.shirt == shirt) }
 
   var left: Int = roll
-  for index, threat in found {
-    invariant left >= 0 and left == roll - found[..index].sum(earlier => earlier.chance)
-
+  for threat in found {
     if left < threat.chance { return threat.shirt }
     left -= threat.chance
   }

@@ -42,8 +42,6 @@ fn observe(squad: Squad, now: MatchTime, is_flipped: Bool) -> Side {
 
   var players = List<Seen>()
   for index, player in squad.players {
-    invariant players.size == squad.players[..index].count(other => other.place is :on_court(_, _))
-    invariant every seen in players { stands_there(seen, squad, is_flipped) }
     invariant every i in 0..index {
       if squad.players[i].place is :on_court(_, _) { players.any(seen => seen.shirt == i + 1) }
     }

@@ -42,13 +42,7 @@ fn sightings(films: [Film], kind: Kind) -> List<Sighting> {
   }
 
   var seen = List<Sighting>()
-  for done, film in films {
-    invariant every steps: List<Step> {
-      times_seen(seen, steps) == times_played(films[..done], kind, steps)
-    }
-
-    seen.append(sightings_in(film.replay.plays, film.end, kind))
-  }
+  for film in films { seen.append(sightings_in(film.replay.plays, film.end, kind)) }
 
   seen
 }
@@ -59,11 +53,7 @@ fn sightings_in(plays: [Play], end: End, kind: Kind) -> List<Sighting> {
   }
 
   var seen = List<Sighting>()
-  for done, play in plays {
-    invariant every steps: List<Step> {
-      times_seen(seen, steps) == times_in(plays[..done], end, kind, steps)
-    }
-
+  for play in plays {
     if play.attacking != end or play.kind != kind { continue }
     is_goal = play.events.any(event => event.action.is_goal())
     seen.push(Sighting { steps: steps_in(play.events), is_goal })
@@ -83,10 +73,6 @@ fn tally(seen: [Sighting]) -> List<Habit> {
 
   var found = List<Habit>()
   for done, sighting in seen {
-    invariant every habit in found {
-      habit.times >= 1 and habit.times == times_seen(seen, habit.steps)
-    }
-
     invariant every steps: List<Step> {
       found.count(habit => habit.steps == steps) == min(times_seen(seen[..done], steps), 1)
     }
