@@ -196,7 +196,7 @@ test "a round is played each week at kick-off, and its replay keeps the laws" wi
 
     wait(20s)
     played = replay_of(bo, path, 1)
-    referee.audit(played)
+    referee.audit(played, house_plan(), house_plan())
     expect bo.get("{path}/matches/1/commentary").body.starts_with("ann's team v Homa\n")
     expect bo.get("{path}/matches").int_at("matches.0.home.goals") == played.goals(:home)
     expect sign_up("cy").get("{path}/matches/1/replay").status() == 404

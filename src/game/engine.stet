@@ -323,6 +323,7 @@ fn Match.turn_over(edit self, winner: Shirt) -> Start {
   @change_possession()
   :on_court(role, _) = @attack.squad.player(winner).place else panic("she won the ball on court")
   @holder = role
+  @fill_gaps()  // A kick that loses the ball takes a beat too, in which a penalty may have run out.
   @consider_press([:turnover])
   if role == :keeper { :settled } else { :counter }
 }

@@ -42,7 +42,8 @@ test "a team that never rotates loses" {
 
 test "a match between any two plans keeps the laws" (home: u64, away: u64, seed: u64) {
   set_time_limit(120s)
-  referee.audit(play(random_plan(home), random_plan(away), seed))
+  (ours, theirs) = (random_plan(home), random_plan(away))
+  referee.audit(play(ours, theirs, seed), ours, theirs)
 }
 
 // Random plans seldom get several players sent off, so here a hard team faces one that only
@@ -66,9 +67,29 @@ test "a match full of red cards keeps the laws, down to three players" {
   var fewest = 5
   for seed in 0..100 {
     played = play(rough, rough, u64(seed))
-    referee.audit(played)
+    referee.audit(played, rough, rough)
     for event in events_of(played) { fewest = min(fewest, event.positions.defence.players.size) }
   }
 
   expect fewest == 3
+}
+
+// The house against itself, with the home keeper on the ball and everyone in her defending zone.
+fn at_second(clock: MatchTime, away: Plan = house_plan()) -> Match {
+  Match {
+    attack: Team.new(:home, house_plan()),
+    defence: Team.new(:away, away),
+    dice: random.new(1),
+    recorder: Recorder.new(),
+    clock,
+    half_ends: 1200,
+  }
+}
+
+test "a penalty that runs out as the ball is lost ends there and then" {
+  var game = at_second(120)
+  game.attack.squad.send_off(5, 0)
+  game.defence.squad.send_off(4, 0)
+  expect game.resume(:lost(2)) == :counter
+  expect game.attack.squad.count_on_court() == 5 and game.defence.squad.count_on_court() == 5
 }

@@ -1,27 +1,49 @@
-// A second referee, who reads only the replay and holds it to the laws of the game. It shares no
-// code with the engine, and its lanes are the plain geometry in court.tests.
+// A second referee, who reads a replay beside the two plans, and holds it to the laws of the game.
+// It shares no code with the engine, and its lanes are the plain geometry in court.tests.
 import ./court { Zone, measured_cover }
 import ./pattern { Role }
+import ./plan { Plan }
 import ./positions { Seen, Side }
-import ./replay { End, Event, Replay }
+import ./replay { End, Event, Replay, Substitution }
 
 // What the referee has noted about one team.
 data Book {
+  line_up: Map<Role, Int>,  // the shirt in each role that isn't empty
   sent_off: List<Int> = [],
   booked: List<Int> = [],
   short_until: List<Int> = [],
   fouls: List<Int> = [],  // when each was
 }
 
-pub fn audit(played: Replay) {
-  var books = [Book {}, Book {}]
+fn Book.new(plan: Plan) -> Book {
+  var line_up = Map<Role, Int>()
+  line_up[:keeper] = 1
+  line_up[:fixo] = plan.posts.fixo.starter
+  line_up[:left] = plan.posts.left.starter
+  line_up[:right] = plan.posts.right.starter
+  line_up[:pivot] = plan.posts.pivot.starter
+  Book { line_up }
+}
+
+pub fn audit(played: Replay, home: Plan, away: Plan) {
+  var books = [Book(home), Book(away)]
   var previous: (End, Event)? = none
   for play in played.plays {
     (us, them) = (Int(play.attacking), 1 - Int(play.attacking))
     for event in play.events {
       expect event.second < 2400
-      check_numbers(event.positions.attack, books[us], event.second)
-      check_numbers(event.positions.defence, books[them], event.second)
+      if event.action is :substitution(change) {
+        side = if change.team == play.attacking {
+          event.positions.attack
+        } else {
+          event.positions.defence
+        }
+
+        note_substitution(change, side, edit books[Int(change.team)])
+      }
+
+      check_numbers(event.positions.attack, books[us], event)
+      check_numbers(event.positions.defence, books[them], event)
       check_pass(event)
       if previous is some((attacking, earlier)) {
         check_sequel(earlier, event, has_changed_hands: attacking != play.attacking)
@@ -33,12 +55,27 @@ pub fn audit(played: Replay) {
   }
 }
 
-fn check_numbers(side: Side, book: Book, now: Int) {
-  expect 3 <= side.players.size <= 5 - book.short_until.count(end => now < end)
-  expect side.players.size <= side.allowed
+fn check_numbers(side: Side, book: Book, event: Event) {
+  expect side.allowed == 5 - book.short_until.count(end => event.second < end)
+  expect 3 <= side.players.size <= side.allowed
   expect Set.of(side.players.map(player => player.shirt)).size == side.players.size
-  expect Set.of(side.players.map(player => player.role)).size == side.players.size
+  expect side.players.size == book.line_up.size
+  expect side.players.all(player => book.line_up.get(player.role) == player.shirt)
   expect not side.players.any(player => book.sent_off.has(player.shirt))
+
+  // Nothing else happens until every gap that may be filled has been.
+  is_filling_gap = event.action is :substitution(change) and change.off is none
+  if not is_filling_gap {
+    expect side.players.size == min(side.allowed, 9 - book.sent_off.size)
+  }
+}
+
+// She takes the role of whoever went off, or else one that was empty.
+fn note_substitution(change: Substitution, side: Side, edit book: Book) {
+  newcomer =
+    side.players.first_where(player => player.shirt == change.on) else panic("she isn't on court")
+  expect book.line_up.get(newcomer.role) == change.off.map(shirt => Int(shirt))
+  book.line_up[newcomer.role] = change.on
 }
 
 fn note_in_book(event: Event, edit defence: Book) {
@@ -55,6 +92,7 @@ fn note_in_book(event: Event, edit defence: Book) {
       if foul.card == :second_yellow { expect defence.booked.has(foul.shirt) }
       if foul.card is some(:second_yellow | :red) {
         defence.sent_off.push(foul.shirt)
+        defence.line_up.retain((_, shirt) => shirt != foul.shirt)
         defence.short_until.push(event.second + 120)
       }
     }
