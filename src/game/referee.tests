@@ -1,10 +1,11 @@
 // A second referee, who reads a replay beside the two plans, and holds it to the laws of the game.
 // It shares no code with the engine, and its lanes are the plain geometry in court.tests.
-import ./court { Zone, measured_cover }
+import ./court { Zone, measured_cover, zone }
 import ./pattern { Role }
 import ./plan { Plan }
 import ./positions { Seen, Side }
 import ./replay { End, Event, Replay, Substitution }
+import ./shooting { Kick }
 
 // What the referee has noted about one team.
 data Book {
@@ -26,6 +27,14 @@ fn Book.new(plan: Plan) -> Book {
 }
 
 pub fn audit(played: Replay, home: Plan, away: Plan) {
+  audit_events(played, home, away)
+  for half in halves(played) {
+    audit_ball(half)
+    audit_set_pieces(half)
+  }
+}
+
+fn audit_events(played: Replay, home: Plan, away: Plan) {
   var books = [Book(home), Book(away)]
   var previous: (End, Event)? = none
   for play in played.plays {
@@ -139,11 +148,6 @@ fn check_sequel(event: Event, next: Event, has_changed_hands: Bool) {
   }
 
   expect has_changed_hands == loses_ball
-  if event.action is :pass(pass) and pass.outcome == :completed {
-    if next.action is :pass(onward) { expect onward.from == pass.to }
-    if next.action is :shot(shot) { expect shot.by == pass.to }
-  }
-
   if stops_play { return }
   (attack, defence) = (next.positions.attack.players, next.positions.defence.players)
   reach = 2 * ((next.second - event.second) / 3 + 1)
@@ -169,4 +173,105 @@ fn check_pace(before: [Seen], after: [Seen], reach: Int) {
     expect (later.zone.file - player.zone.file).abs() <= reach
     expect (later.zone.row - player.zone.row).abs() <= reach
   }
+}
+
+// The ball
+
+data Entry { attacking: End, event: Event }
+
+// Each half's events, without the substitutions.
+fn halves(played: Replay) -> List<List<Entry>> {
+  all = played.plays.flat_map(play => play.events.map(event => Entry {
+    attacking: play.attacking,
+    event,
+  }))
+
+  List.filled_by(2, half => {
+    all.filter(it => it.event.second / 1200 == half and it.event.action is not :substitution(_))
+  })
+}
+
+fn wearing(side: Side, shirt: Int) -> Seen {
+  side.players.first_where(player => player.shirt == shirt) else panic("she isn't on court")
+}
+
+// The defender who has the ball after this event, if it's still in play.
+fn winner_of(event: Event) -> Seen? {
+  shirt: Int = match event.action {
+    :pass(pass) => try pass.taken_by
+    :shot(shot) => if shot.outcome == :saved { 1 } else { try shot.taken_by }
+    :tackle(tackle) => tackle.shirt
+    else => return none
+  }
+
+  wearing(event.positions.defence, shirt)
+}
+
+// Only the player who was last judged to have the ball kicks it, carries it or is challenged.
+fn audit_ball(half: [Entry]) {
+  var holder: Role? = none  // The replay doesn't say who takes a kick-off or a kick-in.
+  for Entry { event, .. } in half {
+    match event.action {
+      :pass(pass) => {
+        expect holder is none or holder == pass.from
+        holder = if pass.outcome == :completed { pass.to } else { none }
+      }
+      :shot(shot) => {
+        expect holder is none or holder == shot.by
+        holder = if shot.outcome == :wide { :keeper } else { none }
+      }
+      :carry(move) => {
+        expect holder is none or holder == move.by
+        expect zone_of(event.positions.attack, move.by) == move.to
+        holder = move.by
+      }
+      :run(move) => {
+        expect holder != move.by and zone_of(event.positions.attack, move.by) == move.to
+      }
+      :tackle(tackle) => check_challenge(event, tackle.shirt, holder)
+      :foul(foul) => check_challenge(event, foul.shirt, holder)
+      :press(_) | :substitution(_) => {}
+    }
+
+    if winner_of(event) is some(winner) { holder = winner.role }
+    expect zone_of(event.positions.attack, :keeper) == zone("c1")
+    expect zone_of(event.positions.defence, :keeper) == zone("c8")
+  }
+}
+
+fn check_challenge(event: Event, shirt: Int, holder: Role?) {
+  expect shirt != 1 and holder != :keeper and event.positions.defence.players.size > 3
+  role = holder else return
+  expect wearing(event.positions.defence, shirt).zone == zone_of(event.positions.attack, role)
+}
+
+// Set pieces
+
+// The shot at goal that this event gives the attackers, if it does, and where it's taken from.
+fn kick_given(event: Event) -> (Kick, Zone)? {
+  :foul(foul) = event.action else return none
+  scene = wearing(event.positions.defence, foul.shirt).zone
+  if ["b8", "c8", "d8", "c7"].has("{scene}") { return (:penalty, zone("c7")) }
+  if foul.team_fouls >= 6 { return (:ten_metres, zone("c6")) }
+  if scene.row >= 6 { (:free_kick, scene) } else { none }
+}
+
+// Each foul is followed at once by the kick that it gives, and no other shot is a set piece.
+fn audit_set_pieces(half: [Entry]) {
+  var owed: (Kick, Zone)? = none, last_second = 0
+  for Entry { event, .. } in half {
+    var taken: (Kick, Zone)? = none
+    if event.action is :shot(shot) and shot.kick != :open_play {
+      spot = zone_of(event.positions.attack, shot.by)
+      expect event.second == last_second
+      expect not event.positions.defence.players.any(defender => defender.zone == spot)
+      if shot.kick != :free_kick { expect shot.threats.is_empty() }
+      taken = (shot.kick, spot)
+    }
+
+    expect taken == owed
+    (owed, last_second) = (kick_given(event), event.second)
+  }
+
+  expect owed is none
 }
