@@ -2,7 +2,7 @@
 // It shares no code with the engine, and its lanes are the plain geometry in court.tests.
 import ./court { Zone, measured_cover, zone }
 import ./pattern { Role }
-import ./plan { Plan }
+import ./plan { Cue, Plan }
 import ./positions { Seen, Side }
 import ./replay { End, Event, Replay, Substitution }
 import ./shooting { Kick }
@@ -31,6 +31,7 @@ pub fn audit(played: Replay, home: Plan, away: Plan) {
   for half in halves(played) {
     audit_ball(half)
     audit_set_pieces(half)
+    audit_presses(half, home, away)
   }
 }
 
@@ -138,17 +139,8 @@ fn check_sequel(event: Event, next: Event, has_changed_hands: Bool) {
   expect event.second <= next.second
   if event.second / 1200 != next.second / 1200 { return }
 
-  (loses_ball, stops_play) = match event.action {
-    :pass(pass) => (pass.outcome != :completed, pass.outcome == :stray)
-    :shot(shot) => (true, shot.outcome is :goal | :wide)
-    :tackle(_) => (true, false)
-    :foul(_) => (false, true)
-    :substitution(_) => (false, true)
-    :run(_) | :carry(_) | :press(_) => (false, false)
-  }
-
-  expect has_changed_hands == loses_ball
-  if stops_play { return }
+  expect has_changed_hands == loses_ball(event)
+  if stops_play(event) { return }
   (attack, defence) = (next.positions.attack.players, next.positions.defence.players)
   reach = 2 * ((next.second - event.second) / 3 + 1)
   if has_changed_hands {
@@ -157,6 +149,23 @@ fn check_sequel(event: Event, next: Event, has_changed_hands: Bool) {
   } else {
     check_pace(event.positions.attack.players, attack, reach)
     check_pace(event.positions.defence.players, defence, reach)
+  }
+}
+
+fn loses_ball(event: Event) -> Bool {
+  match event.action {
+    :pass(pass) => pass.outcome != :completed
+    :shot(_) | :tackle(_) => true
+    :foul(_) | :substitution(_) | :run(_) | :carry(_) | :press(_) => false
+  }
+}
+
+fn stops_play(event: Event) -> Bool {
+  match event.action {
+    :pass(pass) => pass.outcome == :stray
+    :shot(shot) => shot.outcome is :goal | :wide
+    :foul(_) | :substitution(_) => true
+    :tackle(_) | :run(_) | :carry(_) | :press(_) => false
   }
 }
 
@@ -271,6 +280,51 @@ fn audit_set_pieces(half: [Entry]) {
 
     expect taken == owed
     (owed, last_second) = (kick_given(event), event.second)
+  }
+
+  expect owed is none
+}
+
+// Presses
+
+// Something that may set off a press by `team`. `row` is the ball's, counted from that team's goal.
+data Opening { team: End, second: Int, row: Int, cues: List<Text> }
+
+fn opening_after(entry: Entry) -> Opening? {
+  Entry { attacking, event } = entry
+  if winner_of(event) is some(winner) {
+    second = event.second + if event.action is :tackle(_) { 0 } else { 3 }
+    if second / 1200 != event.second / 1200 { return none }
+    return Opening { team: attacking, second, row: winner.zone.row, cues: ["turnover"] }
+  }
+
+  :pass(pass) = event.action else return none
+  if pass.outcome != :completed { return none }
+  (from, to) =
+    (zone_of(event.positions.attack, pass.from), zone_of(event.positions.attack, pass.to))
+  var cues: List<Text> = ["pass_to_{pass.to.name}"]
+  if to.row < from.row { cues.push("back_pass") }
+  team: End = if attacking == :home { :away } else { :home }
+  Opening { team, second: event.second, row: 9 - to.row, cues }
+}
+
+// A team presses just when one of its triggers fits, and it isn't pressing already.
+fn audit_presses(half: [Entry], home: Plan, away: Plan) {
+  var owed: (Cue, Int)? = none, pressing_until = 0
+  for entry in half {
+    event = entry.event
+    seen: (Cue, Int)? = if event.action is :press(press) { (press.on, event.second) } else { none }
+    expect seen == owed
+    owed = none
+
+    if event.action is :press(_) { pressing_until = event.second + 12 }
+    if event.action is :foul(_) or loses_ball(event) { pressing_until = 0 }
+
+    opening = opening_after(entry) else continue
+    if opening.second < pressing_until { continue }
+    triggers = if opening.team == :home { home.press } else { away.press }
+    fitting = triggers.filter(it => opening.cues.has(it.on.name) and opening.row <= it.up_to_row)
+    if fitting.first() is some(trigger) { owed = (trigger.on, opening.second) }
   }
 
   expect owed is none
