@@ -6,6 +6,7 @@ import ./plan { Cue, Plan }
 import ./positions { Seen, Side }
 import ./replay { End, Event, Replay, Substitution }
 import ./shooting { Kick }
+import ./spectator
 
 // What the referee has noted about one team.
 data Book {
@@ -28,6 +29,7 @@ fn Book.new(plan: Plan) -> Book {
 
 pub fn audit(played: Replay, home: Plan, away: Plan) {
   audit_events(played, home, away)
+  spectator.audit(played, home, away)
   for half in halves(played) {
     audit_ball(half)
     audit_set_pieces(half)

@@ -1,18 +1,6 @@
 import ./engine
 import ./plan { Plan, house_plan, random_plan }
-
-// What a spectator would write down for a play, without the code that the report uses.
-fn spectators_notes(play: Play) -> Text {
-  lines = play.events.filter_map(event => match event.action {
-    :pass(pass) => some("{pass.from.name} passes to {pass.to.name}")
-    :run(move) => some("{move.by.name} runs to {move.to}")
-    :carry(move) => some("{move.by.name} carries to {move.to}")
-    :shot(shot) => some("{shot.by.name} shoots")
-    else => none
-  })
-
-  lines.join(", ")
-}
+import ./spectator
 
 fn script(steps: [Step]) -> Text { steps.map(step => "{step}").join(", ") }
 
@@ -27,11 +15,14 @@ test "a report has the team's own patterns, as often as a spectator saw them" (
     Film { end: :away, replay: engine.play(rival, scouted, theirs) },
   ]
 
+  spectator.audit(films[0].replay, scouted, rival)
+  spectator.audit(films[1].replay, rival, scouted)
+
   own = films.flat_map(film => film.replay.plays.filter(play => play.attacking == film.end))
   for kind in [Kind.pattern, Kind.broken_off] {
     var seen = Map<Text, (Int, Int)>()
     for play in own.filter(it => it.kind == kind) {
-      edit counts = seen.get_or_insert(spectators_notes(play), (0, 0))
+      edit counts = seen.get_or_insert(spectator.notes(play).join(", "), (0, 0))
       counts.0 += 1
       counts.1 += play.events.count(it => it.action is :shot(shot) and shot.outcome == :goal)
     }
@@ -50,6 +41,29 @@ test "a report has the team's own patterns, as often as a spectator saw them" (
       written => script(written.steps).starts_with(script(habit.steps) + ", ")
     )
   }
+
+  var lanes_seen = Map<(Zone, Zone), (Int, Int)>()
+  for event in own.flat_map(play => play.events) {
+    :pass(pass) = event.action else continue
+    zones = Map.of(event.positions.attack.players, player => (player.role, player.zone))
+    edit counts = lanes_seen.get_or_insert((zones[pass.from], zones[pass.to]), (0, 0))
+    counts.0 += 1
+    if pass.outcome == :completed { counts.1 += 1 }
+  }
+
+  expect Map.of(lanes(films), lane => ((lane.from, lane.to), (lane.times, lane.completed)))
+    == lanes_seen
+  expect lanes(films).map(lane => -lane.times).is_sorted()
+
+  var presses_seen = Map<Cue, Int>()
+  for play in films.flat_map(film => film.replay.plays.filter(play => play.attacking != film.end)) {
+    for event in play.events {
+      if event.action is :press(press) { presses_seen.increment(press.on) }
+    }
+  }
+
+  expect Map.of(presses(films), pressing => (pressing.on, pressing.times)) == presses_seen
+  expect presses(films).map(pressing => -pressing.times).is_sorted()
 
   passes = own
     .flat_map(play => play.events)
