@@ -1,12 +1,15 @@
 // A second referee, who reads a replay beside the two plans, and holds it to the laws of the game.
-// It shares no code with the engine, and its lanes are the plain geometry in court.tests.
+// It shares only the players' ratings with the engine, and its lanes are the plain geometry in
+// court.tests.
 import ./court { Zone, measured_cover, zone }
+import ./passing { Threat }
 import ./pattern { Role }
-import ./plan { Cue, Plan }
+import ./plan { Cue, Percent, Plan }
 import ./positions { Seen, Side }
 import ./replay { End, Event, Replay, Substitution }
 import ./shooting { Kick }
 import ./spectator
+import ./squad { Shirt, ratings }
 
 // What the referee has noted about one team.
 data Book {
@@ -14,7 +17,8 @@ data Book {
   sent_off: List<Int> = [],
   booked: List<Int> = [],
   short_until: List<Int> = [],
-  fouls: List<Int> = [],  // when each was
+  fouls: List<Int> = [],              // when each was
+  cold_until: Map<Int, Int> = Map(),  // by shirt
 }
 
 fn Book.new(plan: Plan) -> Book {
@@ -51,12 +55,15 @@ fn audit_events(played: Replay, home: Plan, away: Plan) {
           event.positions.defence
         }
 
-        note_substitution(change, side, edit books[Int(change.team)])
+        note_substitution(change, side, event.second, edit books[Int(change.team)])
       }
 
       check_numbers(event.positions.attack, books[us], event)
       check_numbers(event.positions.defence, books[them], event)
+      check_form(event.positions.attack, books[us], event.second)
+      check_form(event.positions.defence, books[them], event.second)
       check_pass(event)
+      check_shot(event)
       if previous is some((attacking, earlier)) {
         check_sequel(earlier, event, has_changed_hands: attacking != play.attacking)
       }
@@ -83,11 +90,20 @@ fn check_numbers(side: Side, book: Book, event: Event) {
 }
 
 // She takes the role of whoever went off, or else one that was empty.
-fn note_substitution(change: Substitution, side: Side, edit book: Book) {
+fn note_substitution(change: Substitution, side: Side, now: Int, edit book: Book) {
   newcomer =
     side.players.first_where(player => player.shirt == change.on) else panic("she isn't on court")
   expect book.line_up.get(newcomer.role) == change.off.map(shirt => Int(shirt))
   book.line_up[newcomer.role] = change.on
+  book.cold_until[change.on] = now + 90
+}
+
+// Tiredness takes up to half of her form, and a substitute loses a fifth while she's cold.
+fn check_form(side: Side, book: Book, now: Int) {
+  for player in side.players {
+    is_cold = book.cold_until.get(player.shirt) is some(end) and now < end
+    expect player.form == 50 + player.energy / 2 - if is_cold { 20 } else { 0 }
+  }
 }
 
 fn note_in_book(event: Event, edit defence: Book) {
@@ -118,21 +134,57 @@ fn note_in_book(event: Event, edit defence: Book) {
   }
 }
 
-fn zone_of(side: Side, role: Role) -> Zone {
-  side.players.first_where(player => player.role == role)?.zone else panic("she isn't on court")
+fn zone_of(side: Side, role: Role) -> Zone { in_role(side, role).zone }
+
+fn in_role(side: Side, role: Role) -> Seen {
+  side.players.first_where(player => player.role == role) else panic("she isn't on court")
+}
+
+// Each defender's chance goes by how she stands to the lane, and by her tackling against the
+// kicker's rating, each in her present form.
+fn threats_to(kicker: Seen, rating: Int, target: Zone, defenders: [Seen]) -> List<Threat> {
+  defenders.filter_map(defender => {
+    cover = try measured_cover(kicker.zone, target, defender.zone)
+    usual = match cover {
+      :in_lane => 45
+      :on_target => 12
+      :on_ball => 6
+      :beside_lane => 5
+    }
+
+    hers = 50 + ratings(defender.shirt).tackling * defender.form / 100
+    chance = Percent(min(usual * hers / (50 + rating * kicker.form / 100), 100))
+    Threat { shirt: defender.shirt, cover, chance }
+  })
+}
+
+// Who takes the ball on each roll, from 0.
+fn takers(threats: [Threat]) -> List<Shirt> {
+  threats.flat_map(threat => List.filled(threat.chance, threat.shirt))
 }
 
 fn check_pass(event: Event) {
   :pass(pass) = event.action else return
   (attack, defence) = (event.positions.attack, event.positions.defence)
-  covering = defence.players.filter_map(defender => {
-    cover = try measured_cover(zone_of(attack, pass.from), zone_of(attack, pass.to), defender.zone)
-    (defender.shirt, cover)
+  passer = in_role(attack, pass.from)
+  expect pass.threats
+    == threats_to(passer, ratings(passer.shirt).passing, zone_of(attack, pass.to), defence.players)
+  expect pass.taken_by == takers(pass.threats).get(pass.roll)
+}
+
+// The keeper doesn't block, and nobody blocks a penalty or a ten-metre kick.
+fn check_shot(event: Event) {
+  :shot(shot) = event.action else return
+  shooter = in_role(event.positions.attack, shot.by)
+  blockers = event.positions.defence.players.filter(defender => {
+    defender.shirt != 1 and shot.kick is :open_play | :free_kick
   })
 
-  expect pass.threats.map(threat => (threat.shirt, threat.cover)) == covering
-  takers = pass.threats.flat_map(threat => List.filled(threat.chance, threat.shirt))
-  expect pass.taken_by == takers.get(pass.roll)
+  expect shot.threats == threats_to(shooter, ratings(shooter.shirt).shooting, zone("c8"), blockers)
+  blocks = takers(shot.threats)
+  expect shot.taken_by == blocks.get(shot.roll)
+  expect (shot.outcome == :blocked) == (shot.roll < blocks.size)
+  expect (shot.outcome == :goal) == (blocks.size <= shot.roll < blocks.size + shot.goal_chance)
 }
 
 // The next event has to follow from this one: the ball goes where it was judged to go, and nobody
@@ -142,6 +194,10 @@ fn check_sequel(event: Event, next: Event, has_changed_hands: Bool) {
   if event.second / 1200 != next.second / 1200 { return }
 
   expect has_changed_hands == loses_ball(event)
+  if next.action is :substitution(change) and change.off is not none {
+    expect stops_play(event) and next.second <= event.second + 3
+  }
+
   if stops_play(event) { return }
   (attack, defence) = (next.positions.attack.players, next.positions.defence.players)
   reach = 2 * ((next.second - event.second) / 3 + 1)
@@ -276,7 +332,6 @@ fn audit_set_pieces(half: [Entry]) {
       spot = zone_of(event.positions.attack, shot.by)
       expect event.second == last_second
       expect not event.positions.defence.players.any(defender => defender.zone == spot)
-      if shot.kick != :free_kick { expect shot.threats.is_empty() }
       taken = (shot.kick, spot)
     }
 
