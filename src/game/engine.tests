@@ -1,5 +1,6 @@
+import ./court { zone }
 import ./pattern { steps }
-import ./plan { house_plan, random_plan }
+import ./plan { Post, Posts, Tackling, house_plan, random_plan }
 import ./referee
 
 fn events_of(played: Replay) -> List<Event> { played.plays.flat_map(stretch => stretch.events) }
@@ -74,7 +75,9 @@ test "a match full of red cards keeps the laws, down to three players" {
   expect fewest == 3
 }
 
-// The house against itself, with the home keeper on the ball and everyone in her defending zone.
+// Scenes
+
+// The house attacks, with its keeper on the ball, and everyone is in her defending zone.
 fn at_second(clock: MatchTime, away: Plan = house_plan()) -> Match {
   Match {
     attack: Team.new(:home, house_plan()),
@@ -92,4 +95,183 @@ test "a penalty that runs out as the ball is lost ends there and then" {
   game.defence.squad.send_off(4, 0)
   expect game.resume(:lost(2)) == :counter
   expect game.attack.squad.count_on_court() == 5 and game.defence.squad.count_on_court() == 5
+}
+
+// A rival whose posts are all unlike the house's, so that a mix-up of the two plans shows.
+fn rival(tackling: Tackling = :careful) -> Plan {
+  posts = Posts {
+    fixo: Post { starter: 6, deputy: 2, attack: zone("a1"), defend: zone("a2") },
+    left: Post { starter: 7, deputy: 3, attack: zone("b1"), defend: zone("a3") },
+    right: Post { starter: 8, deputy: 4, attack: zone("d1"), defend: zone("e2") },
+    pivot: Post { starter: 9, deputy: 5, attack: zone("e1"), defend: zone("e6") },
+  }
+
+  Plan { ..house_plan(), posts, press: [], tackling }
+}
+
+// The zones of the fixo, left, right and pivot, by their own team's names.
+fn Team.zones(self) -> Text {
+  pattern.outfield.filter_map(role => @squad.in_role(role)).map(((_, at)) => "{at}").join(" ")
+}
+
+fn Team.energies(self) -> List<Int> { @squad.players.map(player => Int(player.energy)) }
+
+fn Team.exhaust(edit self) {
+  for (shirt, _) in pattern.outfield.filter_map(role => @squad.in_role(role)) {
+    @squad.tire(shirt, 20_000)
+  }
+}
+
+test "the attackers jog to their own plan's zones, while the defenders keep to theirs" {
+  var game = at_second(0, rival())
+  game.take_shape()
+  expect game.attack.zones() == "c3 a4 e4 c6" and game.clock == 3
+  expect game.defence.zones() == "b2 b3 d2 e5"
+
+  game.attack.squad.walk(5, zone("c2"))
+  game.take_shape()
+  expect game.attack.zones() == "c3 a4 e4 c6" and game.clock == 3 + 4 * 3
+}
+
+test "the defenders move in every beat that the ball is in play" {
+  var game = at_second(0, rival())
+  game.holder = :fixo
+  before = game.defence.zones()
+  game.perform(steps(each("fixo passes to left", "fixo carries to c3", "left runs to b2"))[0])
+  expect game.clock == 3 and game.defence.zones() != before
+}
+
+test "a dribble covers one zone in a beat, and a run two unless she's exhausted" {
+  (step, is_exhausted, beats) = each(
+    ("left carries to b1", false, 2),
+    ("right runs to d1", false, 1),
+    ("right runs to d1", true, 2),
+  )
+
+  var game = at_second(0, rival())
+  game.holder = :left
+  if is_exhausted { game.attack.exhaust() }
+  game.perform(steps(step)[0])
+  expect game.clock == 3 * beats
+}
+
+test "a runner is a beat ahead of the defenders, unless their press singles her out" {
+  cut: Role = each(:left, :right)
+  var game = at_second(0, rival())
+  game.holder = :fixo
+  game.press = (Trigger { on: :turnover, cut }, 12)
+  before = game.positions().defence
+  game.run(:left, zone("b2"))
+  expect (game.recorder.events[0].positions.defence == before) == (cut == :left)
+  expect game.positions().defence != before
+}
+
+test "a team with no pattern to play dribbles to c6 and shoots" {
+  var game = at_second(0, rival())
+  game.holder = :left
+  game.attack.plan.patterns = [house_plan().patterns[0]]
+  game.attack.squad.send_off(5, 0)
+  expect game.build_attack(:settled) fails _
+  expect replay.steps_in(game.recorder.events) == steps("left carries to c6, left shoots")
+}
+
+test "a beat tires both teams alike, and a press tires just the four who press" {
+  var game = at_second(0)
+  game.advance_clock()
+  expect game.attack.energies() == game.defence.energies()
+  expect game.attack.energies() == [10_000, 9979, 9979, 9984, 9977, 10_000, 10_000, 10_000, 10_000]
+
+  // With everyone in the ball's zone, nobody has to move.
+  for shirt in 2..=5 {
+    game.attack.squad.walk(shirt, zone("c4"))
+    game.defence.squad.walk(shirt, zone("c5"))
+  }
+
+  game.holder = :fixo
+  game.press = (Trigger { on: :turnover }, 12)
+  game.move_defenders()
+  expect game.attack.energies()[..5] == [10_000, 9979, 9979, 9984, 9977]
+  expect game.defence.energies()[1..4] == [9919, 9919, 9936]
+}
+
+test "half time rests both teams, and wipes out their fouls" {
+  var game = at_second(1200)
+  game.attack.exhaust()
+  game.defence.exhaust()
+  (game.attack.fouls, game.defence.fouls) = (6, 7)
+  game.half_time()
+  for side in [game.attack, game.defence] {
+    expect side.fouls == 0 and side.energies()[1..5] == [2500, 2500, 2500, 2500]
+  }
+}
+
+test "a challenge and its card go by the defenders' own tackling, and by their press" {
+  style: Tackling = each(:careful, :hard)
+  is_pressing = each(false, true)
+  var start = at_second(0, rival(style))
+  start.holder = :pivot
+  start.defence.squad.walk(6, zone("c4"))
+  if is_pressing { start.press = (Trigger { on: :turnover }, 12) }
+  defender = start.positions().defence.in_role(:fixo) else panic("she's on court")
+
+  for seed in 0..1000 {
+    var game = Match { ..start, dice: random.new(u64(seed)) }, dice = random.new(u64(seed))
+    (roll, card_roll) = (Roll(dice.below(100)), Roll(dice.below(100)))
+    game.challenge() catch _ {}
+    action = game.recorder.events.first()?.action
+    match tackling.judge(defender, start.attacker(:pivot), style, is_pressing, roll) {
+      :evaded => { expect action is none }
+      :won => { expect action is some(:tackle(_)) }
+      :foul => {
+        expect action is some(:foul(foul)) and foul.card == tackling.card(style, false, card_roll)
+      }
+    }
+  }
+}
+
+test "both teams rotate at every stoppage, and never while the ball is in play" {
+  stop: Stop = each(:goal, :wide, :out(zone("a4")), :foul(:free_kick), :lost(6))
+  var game = at_second(600, rival())
+  game.holder = :fixo
+  game.attack.exhaust()
+  game.defence.exhaust()
+  _ = game.resume(stop)
+  for side in [game.attack, game.defence] {
+    came_on = side.squad.players.count(player => player.came_on == 600)
+    expect came_on == if stop is :lost(_) { 0 } else { 4 }
+  }
+}
+
+test "the other team restarts from the centre, the nearer touchline or its keeper" {
+  (stop, spot): (Stop, Str) = each(
+    (:goal, "c4"),
+    (:wide, "c1"),
+    (:out(zone("b2")), "e7"),
+    (:out(zone("c6")), "a3"),
+    (:out(zone("d8")), "a1"),
+  )
+
+  var game = at_second(600, rival())
+  expect game.resume(stop) == :settled
+  expect game.attack.end == :away and game.attacker(game.holder).zone == zone(spot)
+}
+
+test "a defender on the spot of a free kick steps back toward her goal" {
+  var game = at_second(600, rival())
+  game.holder = :pivot
+  game.defence.squad.walk(6, zone("c4"))
+  expect game.resume(:foul(:free_kick)) == :settled
+  expect game.defence.zones() == "c3 a3 e2 e6"
+}
+
+test "a goal ends a penalty only for a team that conceded it while outnumbered" {
+  (scorers_short, others_short, scorers_after, others_after) =
+    each((0, 1, 5, 5), (0, 2, 5, 4), (1, 2, 4, 4), (1, 1, 4, 4), (1, 0, 4, 5), (2, 1, 3, 4))
+
+  var game = at_second(60)
+  for i in 0..scorers_short { game.attack.squad.send_off(Shirt(2 + i), 0) }
+  for i in 0..others_short { game.defence.squad.send_off(Shirt(2 + i), 0) }
+  _ = game.resume(:goal)
+  expect game.defence.squad.count_on_court() == scorers_after
+  expect game.attack.squad.count_on_court() == others_after
 }

@@ -70,9 +70,9 @@ pub fn Replay.goals(self, end: End) -> Int {
     .sum(play => play.events.count(event => event.action.is_goal()))
 }
 
-// Writes a replay as the match goes on. Its fields are private, so that every event goes through
+// Writes a replay as the match goes on. Its fields are read-only, so that every event goes through
 // `note`.
-pub type Recorder { plays: List<Play>, events: List<Event> }
+pub type Recorder { pub readonly plays: List<Play>, pub readonly events: List<Event> }
 
 pub fn Recorder.new() -> Recorder { Recorder { plays: [], events: [] } }
 
