@@ -40,3 +40,9 @@ test "a second player closes the lane that the trigger names" {
   expect next_zones("a2", Trigger { on: :back_pass, cut: :pivot }).contains("b4")
   expect not next_zones("a2", Trigger { on: :back_pass }).contains("b4")
 }
+
+test "a player sprints if her energy is 35 or more" {
+  player = fresh(2, :fixo, "c2")
+  expect sprint_reach(Seen { ..player, energy: 35 }) == 2
+  expect sprint_reach(Seen { ..player, energy: 34 }) == 1
+}

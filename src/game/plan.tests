@@ -28,6 +28,14 @@ test "a plan that can't be played is refused, and the error says where" {
   }
 }
 
+test "a plan has up to 12 patterns and 6 triggers" {
+  (written, trigger) = (house_plan().patterns[0], Trigger { on: :turnover })
+  expect Patterns.of(List.filled(12, written)) is not none
+  expect Patterns.of(List.filled(13, written)) is none
+  expect Triggers.of(List.filled(6, trigger)) is not none
+  expect Triggers.of(List.filled(7, trigger)) is none
+}
+
 test "the first trigger that fits the cue and the row is the one that fires" {
   deep = Trigger { on: :pass_to_left, up_to_row: 3, cut: :pivot }
   anywhere = Trigger { on: :back_pass }

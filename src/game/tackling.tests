@@ -18,6 +18,7 @@ test "harder tackling wins more and fouls more" {
 expect rolls_ending(:won, :firm, energy: 20) < rolls_ending(:won, :firm)
 expect rolls_ending(:foul, :firm, energy: 20) > rolls_ending(:foul, :firm)
 
+expect card(:careful, each(false, true), Roll(each(0..100))) != :red
 expect card(:hard, false, 0) == :red and card(:hard, true, 99) is none
 expect card(:hard, false, 10) == :yellow and card(:hard, true, 10) == :second_yellow
 
