@@ -74,6 +74,8 @@ fn Match.play_half(edit self) {
 }
 
 fn Match.half_time(edit self) {
+  claim @attack.fouls == 0 and @defence.fouls == 0
+
   if @attack.end == :home { @change_possession() }
   @attack.fouls = 0
   @defence.fouls = 0
@@ -215,6 +217,18 @@ fn Match.advance(edit self, role: Role, target: Zone, reach: u8) -> Bool {
 // The defence
 
 fn Match.consider_press(edit self, cues: [Cue]) {
+  // A press that's under way carries on. Otherwise the first trigger that fits starts one, and the
+  // ball's row is counted from the defenders' goal.
+  claim if old @press is some((_, until)) and @clock < until {
+    @press == old @press
+  } else if @attack.squad.in_role(@holder) is some((_, ball))
+      and @defence.plan.press.first_where(it => cues.has(it.on) and 9 - ball.row <= it.up_to_row)
+        is some(trigger) {
+    @press is some((acted_on, until)) and acted_on == trigger and until == @clock + 12
+  } else {
+    @press == old @press
+  }
+
   if @active_press() is not none { return }
   trigger = @defence.plan.trigger_for(cues, @attacker(@holder).zone.flipped()) else return
   @press = (trigger, @clock + press_seconds)
@@ -236,6 +250,14 @@ fn Match.move_defenders(edit self) {
 
 // Each defender in the ball's zone may challenge for it. Nobody tackles the keeper.
 fn Match.challenge(edit self) {
+  // A foul counts against the defenders, and its kick goes by their count and where the ball is.
+  claim @attack == old @attack
+  claim @defence.fouls == old @defence.fouls + if fails :foul(_) { 1 } else { 0 }
+  claim if fails :foul(kick) {
+    @attack.squad.in_role(@holder) is some((_, ball))
+      and tackling.is_right_kick(kick, ball, @defence.fouls)
+  }
+
   if @holder == :keeper or @defence.squad.count_on_court() <= fewest_players { return }
   holder = @attacker(@holder)
   is_pressing = @active_press() is not none
@@ -385,6 +407,8 @@ fn Match.stop_play(edit self) {
 fn Match.positions(self) -> Positions { Positions.new(@attack.squad, @defence.squad, @clock) }
 
 fn Match.attacker(self, role: Role) -> Seen {
+  claim @attack.squad.in_role(role) == (result.shirt, result.zone)
+
   @positions().attack.in_role(role) else panic("only a player on court acts")
 }
 

@@ -14,6 +14,7 @@ pub fn Side.in_role(self, role: Role) -> Seen? { @players.first_where(seen => se
 
 pub fn Positions.new(attack: Squad, defence: Squad, now: MatchTime) -> Positions {
   claim shows(result.attack, attack, false) and shows(result.defence, defence, true)
+  claim is_by_shirt(result.attack.players)
 
   Positions { attack: observe(attack, now, false), defence: observe(defence, now, true) }
 }
@@ -37,11 +38,18 @@ spec fn stands_there(seen: Seen, squad: Squad, is_flipped: Bool) -> Bool {
     and seen.zone.row == (if is_flipped { 9 - zone.row } else { zone.row })
 }
 
+pub spec fn is_by_shirt(players: [Seen]) -> Bool {
+  every j in 0..players.size {
+    every i in 0..j { players[i].shirt < players[j].shirt }
+  }
+}
+
 fn observe(squad: Squad, now: MatchTime, is_flipped: Bool) -> Side {
-  claim shows(result, squad, is_flipped)
+  claim shows(result, squad, is_flipped) and is_by_shirt(result.players)
 
   var players = List<Seen>()
   for index, player in squad.players {
+    invariant is_by_shirt(players) and every seen in players { seen.shirt <= index }
     invariant every i in 0..index {
       if squad.players[i].place is :on_court(_, _) { players.any(seen => seen.shirt == i + 1) }
     }

@@ -87,6 +87,13 @@ pub fn Squad.allowed(self) -> Int { 5 - @penalties.size }
 
 // Who is playing in this role, and where she stands.
 pub fn Squad.in_role(self, role: Role) -> (Shirt, Zone)? {
+  claim if result is some((shirt, zone)) { @players[shirt - 1].place == :on_court(role, zone) }
+  claim every i in 0..9 {
+    if @players[i].place is :on_court(hers, _) and hers == role {
+      result is some((shirt, _)) and shirt <= i + 1
+    }
+  }
+
   for shirt in 1..=9 {
     if @player(shirt).place is :on_court(hers, zone) and hers == role { return (shirt, zone) }
   }

@@ -41,6 +41,14 @@ pub fn card(style: Tackling, is_booked: Bool, roll: Roll) -> Card? {
 
 // What the attackers get for a foul in this zone, which is the defenders' `count`th of the half.
 pub fn award(zone: Zone, count: Int) -> Kick {
+  claim is_right_kick(result, zone, count)
+
   is_in_area = (zone.row == 8 and 2 <= zone.file <= 4) or (zone.row == 7 and zone.file == 3)
   if is_in_area { :penalty } else if count >= 6 { :ten_metres } else { :free_kick }
+}
+
+// The penalty area is the zones at or beside the goal, not counting diagonals.
+pub spec fn is_right_kick(kick: Kick, zone: Zone, count: Int) -> Bool {
+  if (zone.file - 3).abs() + (8 - zone.row) <= 1 { return kick == :penalty }
+  kick == if count > 5 { :ten_metres } else { :free_kick }
 }
