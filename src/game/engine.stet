@@ -7,7 +7,7 @@ import ./plan { Cue, Plan, Trigger }
 import ./positions { Positions, Seen }
 import ./replay { Action, Event, Foul, Move, Press, Recorder, Replay, Tackle }
 import ./shooting { Kick }
-import ./squad { MatchTime, Shirt }
+import ./squad { MatchTime, Shirt, Squad }
 import ./team { Team }
 import ./defending
 import ./tackling
@@ -49,6 +49,11 @@ type Match {
 }
 
 pub fn play(home: Plan, away: Plan, seed: u64) -> Replay {
+  // A penalty starts and ends only in these, whose claims say when.
+  claim never uses Squad.send_off except [Match.whistle]
+  claim never uses Squad.serve_penalties except [Match.fill_gaps]
+  claim never uses Squad.concede except [Match.resume]
+
   var game = Match {
     attack: Team.new(:home, home),
     defence: Team.new(:away, away),
@@ -66,6 +71,8 @@ fn Match.play_half(edit self) {
   @half_ends = @clock + half_seconds
   var start = @kick_off()
   loop {
+    invariant @is_on_time()
+
     var stop: Stop? = none
     @build_attack(start) catch reason { stop = reason }
     @recorder.end_play(@attack.end)
@@ -89,6 +96,9 @@ fn Match.half_time(edit self) {
 
 // Returns if the team still has the ball at the end.
 fn Match.build_attack(edit self, start: Start) {
+  proved require @is_on_time()
+  claim if succeeds { @is_on_time() }
+
   if start is :kick(kick) { @shoot(kick) }
   if start is :counter and @attack.choose_pattern(true, edit @dice) is some(counter) {
     return @play_pattern(counter)
@@ -101,6 +111,8 @@ fn Match.build_attack(edit self, start: Start) {
 
 // Everyone jogs to her attacking zone. It takes at least a beat.
 fn Match.take_shape(edit self) {
+  claim if succeeds { @is_on_time() }
+
   loop {
     var is_ready = true
     for role in @attack.roles_on_court() {
@@ -115,10 +127,14 @@ fn Match.take_shape(edit self) {
 }
 
 fn Match.play_pattern(edit self, chosen: Pattern) {
+  proved require @is_on_time()
+
   if @holder != chosen.starter() { @pass(chosen.starter()) }
   @recorder.end_play(@attack.end)
 
   for step in chosen.steps {
+    invariant @is_on_time()
+
     @perform(step) catch stop {
       @recorder.end_play(@attack.end, chosen.steps)
       fail stop
@@ -130,12 +146,17 @@ fn Match.play_pattern(edit self, chosen: Pattern) {
 
 // With no pattern that its players can run, a team just goes for goal.
 fn Match.improvise(edit self) {
+  proved require @is_on_time()
+
   if @holder == :keeper { @pass(@attack.roles_on_court()[0]) }
   @carry(ten_metre_spot)
   @shoot(:open_play)
 }
 
 fn Match.perform(edit self, step: Step) {
+  proved require @is_on_time()
+  claim if succeeds { @is_on_time() }
+
   match step {
     :pass(_, receiver) => @pass(receiver)
     :run(runner, zone) => @run(runner, zone)
@@ -147,6 +168,9 @@ fn Match.perform(edit self, step: Step) {
 // Actions
 
 fn Match.pass(edit self, to: Role) {
+  proved require @is_on_time()
+  claim if succeeds { @is_on_time() }
+
   roll = @roll()
   seen = @positions()
   passer = seen.attack.in_role(@holder) else panic("the ball is with a player on court")
@@ -169,8 +193,12 @@ fn Match.pass(edit self, to: Role) {
 // The defenders move first, so a runner is a beat ahead of her marker, unless their press has
 // singled her out.
 fn Match.run(edit self, runner: Role, to: Zone) {
+  proved require @is_on_time()
+
   from = @attacker(runner).zone
   loop {
+    invariant @is_on_time()
+
     is_expected = @active_press() is some(trigger) and trigger.cut == runner
     if not is_expected { @move_defenders() }
     has_arrived = @advance(runner, to, defending.sprint_reach(@attacker(runner)))
@@ -182,8 +210,12 @@ fn Match.run(edit self, runner: Role, to: Zone) {
 }
 
 fn Match.carry(edit self, to: Zone) {
+  proved require @is_on_time()
+
   from = @attacker(@holder).zone
   loop {
+    invariant @is_on_time()
+
     has_arrived = @advance(@holder, to, 1)
     if has_arrived { @note(:carry(Move { by: @holder, from, to })) }
     @move_defenders()
@@ -194,6 +226,8 @@ fn Match.carry(edit self, to: Zone) {
 
 // A shot always ends the attack.
 fn Match.shoot(edit self, kick: Kick) {
+  proved require @is_on_time()
+
   roll = @roll()
   shot = shooting.judge(@attacker(@holder), kick, @positions().defence.players, roll)
   @note(:shot(shot))
@@ -208,6 +242,8 @@ fn Match.shoot(edit self, kick: Kick) {
 
 // Moves an attacker toward a zone, and returns whether she's there.
 fn Match.advance(edit self, role: Role, target: Zone, reach: u8) -> Bool {
+  claim @attack.squad.penalties == old @attack.squad.penalties
+
   player = @attacker(role)
   next = player.zone.toward(target, reach)
   @attack.squad.move(player.shirt, next)
@@ -217,6 +253,8 @@ fn Match.advance(edit self, role: Role, target: Zone, reach: u8) -> Bool {
 // The defence
 
 fn Match.consider_press(edit self, cues: [Cue]) {
+  proved require @is_on_time()
+
   // A press that's under way carries on. Otherwise the first trigger that fits starts one, and the
   // ball's row is counted from the defenders' goal.
   claim if old @press is some((_, until)) and @clock < until {
@@ -241,6 +279,8 @@ fn Match.active_press(self) -> Trigger? {
 }
 
 fn Match.move_defenders(edit self) {
+  claim @defence.squad.penalties == old @defence.squad.penalties
+
   moves = defending.moves(@positions(), @attacker(@holder), @defence.plan.posts, @active_press())
   for (shirt, zone) in moves {
     @defence.squad.move(shirt, zone.flipped())
@@ -250,6 +290,9 @@ fn Match.move_defenders(edit self) {
 
 // Each defender in the ball's zone may challenge for it. Nobody tackles the keeper.
 fn Match.challenge(edit self) {
+  proved require @is_on_time()
+  claim if succeeds { @defence == old @defence }
+
   // A foul counts against the defenders, and its kick goes by their count and where the ball is.
   claim @attack == old @attack
   claim @defence.fouls == old @defence.fouls + if fails :foul(_) { 1 } else { 0 }
@@ -278,6 +321,18 @@ fn Match.challenge(edit self) {
 }
 
 fn Match.whistle(edit self, shirt: Shirt) {
+  proved require @is_on_time()
+
+  // The card that the replay shows decides whether she goes off, and a penalty starts.
+  claim @recorder.events.last()?.action is some(:foul(foul))
+    and foul.shirt == shirt
+    and if foul.card is some(:second_yellow | :red) {
+      @defence.squad.player(shirt).place is :sent_off
+        and @defence.squad.penalties == old @defence.squad.penalties + [@clock + 120]
+    } else {
+      @defence.squad.penalties == old @defence.squad.penalties
+    }
+
   @defence.fouls += 1
   card = tackling.card(@defence.plan.tackling, @defence.squad.player(shirt).is_booked, @roll())
   @note(:foul(Foul { shirt, team_fouls: @defence.fouls, card }))
@@ -291,6 +346,8 @@ fn Match.whistle(edit self, shirt: Shirt) {
 // The clock
 
 fn Match.end_beat(edit self) {
+  claim if succeeds { @is_on_time() }
+
   @advance_clock()
   if @clock >= @half_ends { fail Stop.buzzer }
   @fill_gaps()
@@ -304,16 +361,44 @@ fn Match.advance_clock(edit self) {
 }
 
 fn Match.fill_gaps(edit self) {
+  claim @attack.squad.penalties == running(old @attack.squad.penalties, @clock)
+  claim @defence.squad.penalties == running(old @defence.squad.penalties, @clock)
+
   @attack.squad.serve_penalties(@clock)
   @defence.squad.serve_penalties(@clock)
   while @attack.fill_gap(@clock) is some(change) { @note(:substitution(change)) }
   while @defence.fill_gap(@clock) is some(change) { @note(:substitution(change)) }
 }
 
+// Neither team is still held to a penalty that has run out.
+spec fn Match.is_on_time(self) -> Bool {
+  @attack.squad.has_none_overdue(@clock) and @defence.squad.has_none_overdue(@clock)
+}
+
+spec fn running(penalties: [Int], now: Int) -> [Int] { penalties.filter(end => now < end) }
+
 // Restarts
 
 // Returns none if the half is over.
 fn Match.resume(edit self, stop: Stop) -> Start? {
+  claim if result is not none { @is_on_time() }
+
+  // The ball changes hands, unless there was a foul or the half is over.
+  spec keeps_ball = stop is :foul(_) | :buzzer or old @clock >= old @half_ends
+  claim @attack.end == if keeps_ball { old @attack.end } else { old @defence.end }
+  claim @defence.end == if keeps_ball { old @defence.end } else { old @attack.end }
+
+  // A goal against an outnumbered team ends its oldest penalty, and nothing else ends one early.
+  spec ours = old @attack.squad.penalties
+  spec theirs = old @defence.squad.penalties
+  spec is_relieved = stop is :goal
+    and (old @defence.squad).count_on_court() < (old @attack.squad).count_on_court()
+    and theirs.size > 0
+  claim running(if keeps_ball { @attack.squad.penalties } else { @defence.squad.penalties }, @clock)
+    == running(ours, @clock)
+  claim running(if keeps_ball { @defence.squad.penalties } else { @attack.squad.penalties }, @clock)
+    == running(if is_relieved { theirs[1..] } else { theirs }, @clock)
+
   if stop is :goal { @defence.squad.concede(@attack.squad.count_on_court()) }
   if @clock >= @half_ends { return none }
 
@@ -394,6 +479,8 @@ fn Match.bring_ball_to(edit self, spot: Zone) {
 
 // The ball is dead, which ends any press, and lets both teams rotate.
 fn Match.stop_play(edit self) {
+  claim @is_on_time()
+
   @press = none
   @fill_gaps()
   for role in pattern.outfield {
@@ -415,6 +502,7 @@ fn Match.attacker(self, role: Role) -> Seen {
 fn Match.roll(edit self) -> Roll { Roll(@dice.below(100)) }
 
 fn Match.note(edit self, take action: Action) {
+  proved require @is_on_time()
   proved require action is not :pass(_)
 
   event = Event { second: @clock, action, positions: @positions() }

@@ -77,11 +77,12 @@ pub type Recorder { pub readonly plays: List<Play>, pub readonly events: List<Ev
 pub fn Recorder.new() -> Recorder { Recorder { plays: [], events: [] } }
 
 // The squads are here for the proof, which every caller has to give: the event shows where their
-// players really stand, and a pass was judged from just those positions.
+// players really stand, a pass was judged from just those positions, and no penalty has overrun.
 pub fn Recorder.note(edit self, take event: Event, _attack: Squad, _defence: Squad) {
   proved require positions.shows(event.positions.attack, _attack, false)
   proved require positions.shows(event.positions.defence, _defence, true)
   proved require if event.action is :pass(pass) { is_judged_from(pass, event.positions) }
+  proved require _attack.has_none_overdue(event.second) and _defence.has_none_overdue(event.second)
 
   @events.push(event)
 }

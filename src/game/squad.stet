@@ -85,6 +85,10 @@ pub fn Squad.count_on_court(self) -> Int {
 
 pub fn Squad.allowed(self) -> Int { 5 - @penalties.size }
 
+pub spec fn Squad.has_none_overdue(self, now: Int) -> Bool {
+  every end in @penalties { now < end }
+}
+
 // Who is playing in this role, and where she stands.
 pub fn Squad.in_role(self, role: Role) -> (Shirt, Zone)? {
   claim if result is some((shirt, zone)) { @players[shirt - 1].place == :on_court(role, zone) }
