@@ -129,11 +129,25 @@ fn Match.take_shape(edit self) {
 fn Match.play_pattern(edit self, chosen: Pattern) {
   proved require @is_on_time()
 
+  // Scouting misses none of its steps. Only the pass to its starter is left out.
+  claim @recorder.unscouted_steps()
+    == (old @recorder).unscouted_steps() + if old @holder == chosen.starter() { 0 } else { 1 }
+
+  // It's counted once, for this team and as far as it got, and whole if nothing stopped it.
+  claim (fails and @recorder.scouted() == (old @recorder).scouted())
+    or (@recorder.plays.last() is some(played)
+      and @recorder.scouted() == (old @recorder).scouted() + [played]
+      and played.attacking == @attack.end
+      and played.is_try_at(chosen.steps)
+      and (fails or played.kind == :pattern))
+
   if @holder != chosen.starter() { @pass(chosen.starter()) }
   @recorder.end_play(@attack.end)
 
-  for step in chosen.steps {
-    invariant @is_on_time()
+  spec start = self
+  for done, step in chosen.steps {
+    invariant @is_on_time() and @has_recorded(start, chosen.steps[..done])
+    invariant @holder == pattern.holder_after(chosen.steps[..done], chosen.starter())
 
     @perform(step) catch stop {
       @recorder.end_play(@attack.end, chosen.steps)
@@ -154,6 +168,12 @@ fn Match.improvise(edit self) {
 }
 
 fn Match.perform(edit self, step: Step) {
+  proved require step.suits(@holder)
+  claim @has_recorded(old self, [step]) or (fails and @has_recorded(old self, []))
+  claim if succeeds {
+    @holder == if step is :pass(_, receiver) { receiver } else { old @holder }
+  }
+
   proved require @is_on_time()
   claim if succeeds { @is_on_time() }
 
@@ -165,9 +185,17 @@ fn Match.perform(edit self, step: Step) {
   }
 }
 
+// Since `before`, just these steps have been added to the play that's under way.
+spec fn Match.has_recorded(self, before: Match, steps: [Step]) -> Bool {
+  @recorder.plays == before.recorder.plays
+    and @recorder.pending() == before.recorder.pending() + steps
+}
+
 // Actions
 
 fn Match.pass(edit self, to: Role) {
+  claim @has_recorded(old self, [:pass(old @holder, to)])
+  claim if succeeds { @holder == to }
   proved require @is_on_time()
   claim if succeeds { @is_on_time() }
 
@@ -193,11 +221,12 @@ fn Match.pass(edit self, to: Role) {
 // The defenders move first, so a runner is a beat ahead of her marker, unless their press has
 // singled her out.
 fn Match.run(edit self, runner: Role, to: Zone) {
+  claim @has_recorded(old self, [:run(runner, to)]) or (fails and @has_recorded(old self, []))
   proved require @is_on_time()
 
   from = @attacker(runner).zone
   loop {
-    invariant @is_on_time()
+    invariant @is_on_time() and @has_recorded(old self, [])
 
     is_expected = @active_press() is some(trigger) and trigger.cut == runner
     if not is_expected { @move_defenders() }
@@ -210,11 +239,12 @@ fn Match.run(edit self, runner: Role, to: Zone) {
 }
 
 fn Match.carry(edit self, to: Zone) {
+  claim @has_recorded(old self, [:carry(@holder, to)]) or (fails and @has_recorded(old self, []))
   proved require @is_on_time()
 
   from = @attacker(@holder).zone
   loop {
-    invariant @is_on_time()
+    invariant @is_on_time() and @has_recorded(old self, [])
 
     has_arrived = @advance(@holder, to, 1)
     if has_arrived { @note(:carry(Move { by: @holder, from, to })) }
@@ -226,6 +256,7 @@ fn Match.carry(edit self, to: Zone) {
 
 // A shot always ends the attack.
 fn Match.shoot(edit self, kick: Kick) {
+  claim fails and @has_recorded(old self, [:shoot(@holder)])
   proved require @is_on_time()
 
   roll = @roll()
@@ -253,6 +284,7 @@ fn Match.advance(edit self, role: Role, target: Zone, reach: u8) -> Bool {
 // The defence
 
 fn Match.consider_press(edit self, cues: [Cue]) {
+  claim @has_recorded(old self, [])
   proved require @is_on_time()
 
   // A press that's under way carries on. Otherwise the first trigger that fits starts one, and the
@@ -290,6 +322,7 @@ fn Match.move_defenders(edit self) {
 
 // Each defender in the ball's zone may challenge for it. Nobody tackles the keeper.
 fn Match.challenge(edit self) {
+  claim @has_recorded(old self, [])
   proved require @is_on_time()
   claim if succeeds { @defence == old @defence }
 
@@ -321,6 +354,7 @@ fn Match.challenge(edit self) {
 }
 
 fn Match.whistle(edit self, shirt: Shirt) {
+  claim @has_recorded(old self, [])
   proved require @is_on_time()
 
   // The card that the replay shows decides whether she goes off, and a penalty starts.
@@ -346,6 +380,7 @@ fn Match.whistle(edit self, shirt: Shirt) {
 // The clock
 
 fn Match.end_beat(edit self) {
+  claim @has_recorded(old self, [])
   claim if succeeds { @is_on_time() }
 
   @advance_clock()
@@ -361,6 +396,7 @@ fn Match.advance_clock(edit self) {
 }
 
 fn Match.fill_gaps(edit self) {
+  claim @has_recorded(old self, [])
   claim @attack.squad.penalties == running(old @attack.squad.penalties, @clock)
   claim @defence.squad.penalties == running(old @defence.squad.penalties, @clock)
 
@@ -502,6 +538,7 @@ fn Match.attacker(self, role: Role) -> Seen {
 fn Match.roll(edit self) -> Roll { Roll(@dice.below(100)) }
 
 fn Match.note(edit self, take action: Action) {
+  claim @has_recorded(old self, replay.step_shown(action))
   proved require @is_on_time()
   proved require action is not :pass(_)
 

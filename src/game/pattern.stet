@@ -55,8 +55,16 @@ fn first_on_ball(steps: [Step]) -> Role? { steps.filter_map(step => step.ball_pl
 
 // Whether the ball is always with the player who needs it, and nothing follows a shot.
 fn follows_the_ball(steps: [Step]) -> Bool {
+  claim if result {
+    first_on_ball(steps) is some(first) and is_playable(steps, first)
+  }
+
   var holder = first_on_ball(steps) else return false
+  spec first = holder
   for index, step in steps {
+    invariant holder == holder_after(steps[..index], first)
+    invariant every i in 0..index { steps[i].suits(holder_after(steps[..i], first)) }
+
     is_possible = match step {
       :pass(passer, receiver) => passer == holder and receiver != holder
       :run(runner, _) => runner != holder
@@ -69,6 +77,23 @@ fn follows_the_ball(steps: [Step]) -> Bool {
   }
 
   true
+}
+
+// Each step that needs the ball names whoever has it by then.
+pub spec fn is_playable(steps: [Step], first: Role) -> Bool {
+  every i in 0..steps.size { steps[i].suits(holder_after(steps[..i], first)) }
+}
+
+pub spec fn Step.suits(self, holder: Role) -> Bool {
+  match self {
+    :pass(actor, _) | :carry(actor, _) | :shoot(actor) => actor == holder
+    :run(_, _) => true
+  }
+}
+
+pub spec fn holder_after(steps: [Step], first: Role) -> Role {
+  last = steps.last() else return first
+  if last is :pass(_, receiver) { receiver } else { holder_after(steps[..steps.size - 1], first) }
 }
 
 pub type Steps = List<Step>
@@ -90,5 +115,7 @@ pub data Pattern {
 pub Pattern is Json
 
 pub fn Pattern.starter(self) -> Role {
+  claim is_playable(@steps, result)
+
   first_on_ball(@steps) else panic("a pattern's steps follow the ball")
 }

@@ -60,7 +60,19 @@ pub fn Action.step(self) -> Step? {
   }
 }
 
-pub fn steps_in(events: [Event]) -> List<Step> { events.filter_map(event => event.action.step()) }
+pub fn steps_in(events: [Event]) -> List<Step> {
+  claim result == steps_shown(events)
+
+  events.filter_map(event => event.action.step())
+}
+
+pub spec fn steps_shown(events: [Event]) -> [Step] {
+  events.flat_map(event => step_shown(event.action))
+}
+
+pub spec fn step_shown(action: Action) -> [Step] {
+  if action.step() is some(step) { [step] } else { [] }
+}
 
 pub fn Action.is_goal(self) -> Bool { self is :shot(shot) and shot.outcome == :goal }
 
@@ -76,6 +88,26 @@ pub type Recorder { pub readonly plays: List<Play>, pub readonly events: List<Ev
 
 pub fn Recorder.new() -> Recorder { Recorder { plays: [], events: [] } }
 
+// The steps of the play that's under way.
+pub spec fn Recorder.pending(self) -> [Step] { steps_shown(@events) }
+
+// The plays so far that scouting counts.
+pub spec fn Recorder.scouted(self) -> [Play] { @plays.filter(play => play.kind != :build_up) }
+
+// How many steps so far aren't in one of those.
+pub spec fn Recorder.unscouted_steps(self) -> Int {
+  @pending().size
+    + @plays.sum(play => if play.kind == :build_up { steps_shown(play.events).size } else { 0 })
+}
+
+// It has all of these steps and is a `pattern`, or has just the first few and is `broken_off`.
+pub spec fn Play.is_try_at(self, intended: [Step]) -> Bool {
+  done = steps_shown(@events)
+  done.size > 0
+    and done.is_prefix_of(intended)
+    and @kind == if done.size == intended.size { :pattern } else { :broken_off }
+}
+
 // The squads are here for the proof, which every caller has to give: the event shows where their
 // players really stand, a pass was judged from just those positions, and no penalty has overrun.
 pub fn Recorder.note(edit self, take event: Event, _attack: Squad, _defence: Squad) {
@@ -83,6 +115,8 @@ pub fn Recorder.note(edit self, take event: Event, _attack: Squad, _defence: Squ
   proved require positions.shows(event.positions.defence, _defence, true)
   proved require if event.action is :pass(pass) { is_judged_from(pass, event.positions) }
   proved require _attack.has_none_overdue(event.second) and _defence.has_none_overdue(event.second)
+  claim @events == old @events + [event]
+  claim @pending() == (old self).pending() + step_shown(event.action)
 
   @events.push(event)
 }
@@ -96,6 +130,18 @@ spec fn is_judged_from(pass: Pass, seen: Positions) -> Bool {
 // Ends a play. `intended` is the pattern that the team was trying, if any, and what kind of play it
 // was goes by what they really did.
 pub fn Recorder.end_play(edit self, attacking: End, intended: [Step]? = none) {
+  claim @events.is_empty()
+  claim if intended is some(steps) and (old self).pending().size > 0 {
+    @unscouted_steps() == (old self).unscouted_steps() - (old self).pending().size
+      and @plays.last() is some(play)
+      and @scouted() == (old self).scouted() + [play]
+      and play.attacking == attacking
+      and play.events == old @events
+      and if (old self).pending().is_prefix_of(steps) { play.is_try_at(steps) }
+  } else {
+    @unscouted_steps() == (old self).unscouted_steps() and @scouted() == (old self).scouted()
+  }
+
   if @events.is_empty() { return }
   events = replace(edit @events, [])
   kind: Kind = if intended is some(steps) { kind_of(events, steps) } else { :build_up }
