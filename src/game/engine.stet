@@ -5,7 +5,7 @@ import ./passing { Roll }
 import ./pattern { Pattern, Role, Step }
 import ./plan { Cue, Plan, Trigger }
 import ./positions { Positions, Seen }
-import ./replay { Action, Event, Foul, Move, Press, Recorder, Replay, Tackle }
+import ./replay { Action, End, Event, Foul, Move, Play, Press, Recorder, Replay, Tackle }
 import ./shooting { Kick }
 import ./squad { MatchTime, Shirt, Squad }
 import ./team { Team }
@@ -47,8 +47,33 @@ type Match {
   clock: MatchTime = 0,
   half_ends: MatchTime = 0,
 }
+  claim @attack.end != @defence.end
+  claim every played in @recorder.plays {
+    is_planned(played, if played.attacking == @attack.end { @attack.plan } else { @defence.plan })
+  }
+
+  // Each team keeps its own plan as the ball changes hands.
+  claim every method {
+    @plan_at(:home) == (old self).plan_at(:home) and @plan_at(:away) == (old self).plan_at(:away)
+  }
+
+spec fn Match.plan_at(self, end: End) -> Plan {
+  if @attack.end == end { @attack.plan } else { @defence.plan }
+}
+
+spec fn is_planned(played: Play, plan: Plan) -> Bool {
+  played.kind == :build_up or plan.patterns.any(written => played.is_try_at(written.steps))
+}
 
 pub fn play(home: Plan, away: Plan, seed: u64) -> Replay {
+  // What scouting counts for a team is all or the start of a pattern in that team's own plan.
+  claim every played in result.plays {
+    is_planned(played, if played.attacking == :home { home } else { away })
+  }
+
+  // Only `play_pattern` carries out a pattern's steps, and its claims say how they're counted.
+  claim never uses Match.perform except [Match.play_pattern]
+
   // A penalty starts and ends only in these, whose claims say when.
   claim never uses Squad.send_off except [Match.whistle]
   claim never uses Squad.serve_penalties except [Match.fill_gaps]
@@ -127,7 +152,7 @@ fn Match.take_shape(edit self) {
 }
 
 fn Match.play_pattern(edit self, chosen: Pattern) {
-  proved require @is_on_time()
+  proved require @is_on_time() and @attack.plan.patterns.has(chosen)
 
   // Scouting misses none of its steps. Only the pass to its starter is left out.
   claim @recorder.unscouted_steps()

@@ -25,6 +25,8 @@ pub fn Team.roles_on_court(self) -> List<Role> {
 
 // Draws by weight from the patterns that have all their players on court.
 pub fn Team.choose_pattern(self, counter: Bool, edit dice: random.Rng) -> Pattern? {
+  claim if result is some(chosen) { @plan.patterns.has(chosen) and chosen.counter == counter }
+
   missing = pattern.outfield.filter(role => @squad.in_role(role) is none)
   playable = @plan.patterns.filter(candidate => {
     candidate.counter == counter
