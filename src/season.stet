@@ -48,6 +48,7 @@ pub fn tend(edit state: State, edit tx: Tx, id: Str) {
 // Plays a league's next round. It's one change, so the results, the replays and the date of the
 // round after it are saved together or not at all.
 fn play_round(edit state: State, edit tx: Tx, id: Str, take league: League, round: Round) {
+  if tx.now < round.kick_off { panic("a round isn't due before its kick-off") }
   fixtures = state.fixtures.all().under(id).to_list()
   for (key, fixture) in fixtures {
     if fixture.round != round.number { continue }

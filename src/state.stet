@@ -74,7 +74,9 @@ pub State is saved_state.Stored {
       stored.owner == coach and leagues.get(league_id)?.team_of(coach) is not none
     })
 
-    tx.guard_rule("a plan belongs to a coach in its league", plans_have_coaches)
+    kept_plans_have_coaches =
+      tx.keeps_rule("a plan belongs to a coach in its league", plans_have_coaches)
+    proved require kept_plans_have_coaches
 
     plans_in_time = plans.all_changes(before.plans, ((_, league_id), _, new) => {
       new is none or before.leagues.get(league_id)?.is_mid_round(tx.now) != true
@@ -94,7 +96,8 @@ pub State is saved_state.Stored {
       was is none or (new is none and before.is_abandoned(league_id))
     })
 
-    tx.guard_rule("a replay never changes", replays_stand)
+    kept_replays_stand = tx.keeps_rule("a replay never changes", replays_stand)
+    proved require kept_replays_stand
 
     results_are_real = fixtures.all_changes(before.fixtures, (key, _, new) => {
       result = new?.result else return true
@@ -103,7 +106,9 @@ pub State is saved_state.Stored {
         and (result.home_goals, result.away_goals) == (played.goals(:home), played.goals(:away))
     })
 
-    tx.guard_rule("a result comes after kick-off, and is its replay's score", results_are_real)
+    kept_results_are_real =
+      tx.keeps_rule("a result comes after kick-off, and is its replay's score", results_are_real)
+    proved require kept_results_are_real
 
     tx.guard_rule(
       "a coach is in at most 10 leagues",
