@@ -88,6 +88,8 @@ pub fn League.organiser(self) -> Text? { @teams.filter_map(team => team.coach).f
 pub fn League.may_expel(self, coach: Str) -> Bool { @phase is :open(_) and @organiser() == coach }
 
 pub fn League.add_team(edit self, id: Str, name: Name, coach: Str) {
+  require @phase is :open(_)
+
   if @team_of(coach) is not none {
     fail error.conflict("You already have a team in this league.", code: "already_joined")
   }
@@ -107,6 +109,14 @@ pub fn League.add_team(edit self, id: Str, name: Name, coach: Str) {
 // Before the season her team goes with her, and the invitation is replaced so that she can't use it
 // again. After that the house takes the team over, so that the fixtures still stand.
 pub fn League.remove_coach(edit self, coach: Str, now: Moment) {
+  claim every other: Text {
+    (@team_of(other) is not none) == (other != coach and (old self).team_of(other) is not none)
+  }
+
+  claim if @phase is :abandoned(_) and (old @phase) is not :abandoned(_) {
+    every team in @teams { team.coach is none }
+  }
+
   if @phase is :open(_) {
     @teams.retain(team => team.coach != coach)
     @phase = :open(new_invitation())

@@ -50,7 +50,22 @@ pub fn tend(edit state: State, edit tx: Tx, id: Str) {
 fn play_round(edit state: State, edit tx: Tx, id: Str, take league: League, round: Round) {
   if tx.now < round.kick_off { panic("a round isn't due before its kick-off") }
   fixtures = state.fixtures.all().under(id).to_list()
-  for (key, fixture) in fixtures {
+  for done, (key, fixture) in fixtures {
+    invariant every i in 0..done {
+      fixtures[i].1.round != round.number or state.fixtures.row(fixtures[i].0)?.result is not none
+    }
+
+    invariant every any_key: (Text, Int) {
+      state.fixtures.row(any_key) == (old state).fixtures.row(any_key)
+        or (any_key.0 == id
+          and (old state).fixtures.row(any_key) is some(drawn)
+          and state.fixtures.row(any_key) is some(now)
+          and now.result is some(result)
+          and drawn == Fixture { ..now, result: none }
+          and drawn.round == round.number
+          and result.kick_off == round.kick_off)
+    }
+
     if fixture.round != round.number { continue }
     home = access.plan_for_match(state, id, league.team(fixture.home))
     away = access.plan_for_match(state, id, league.team(fixture.away))
@@ -88,6 +103,7 @@ const matches_deleted_at_once = 6
 
 // Replays are large, and other writers wait for this, so a league goes a few matches at a time.
 fn delete_some(edit state: State, id: Str, take league: League, now: Moment) {
+  if league.organiser() is not none { panic("an abandoned league has no coaches") }
   keys = state.fixtures.all().under(id).limit(matches_deleted_at_once).keys()
   if keys.is_empty() { return state.leagues.remove(id) }
   for key in keys {

@@ -4,7 +4,7 @@ import server/saved_state { Tx }
 import server/store
 import ./game/plan { Plan }
 import ./game/replay { Replay }
-import ./league { Fixture, League }
+import ./league { Fixture, League, Round }
 
 const max_leagues_per_coach = 10
 
@@ -51,6 +51,14 @@ fn State.is_abandoned(self, league_id: Str) -> Bool {
   @leagues.get(league_id) is some(league) and league.phase is :abandoned(_)
 }
 
+fn every_coach(league: League?, holds: fn(Text) -> Bool) -> Bool {
+  (league else return true).teams.all(team => holds(team.coach else return true))
+}
+
+fn is_coaching(league: League?, coach: Str) -> Bool { league?.team_of(coach) is not none }
+
+fn has_no_coach(league: League?) -> Bool { every_coach(league, _ => false) }
+
 pub State is saved_state.Stored {
   keeps_members = true
 
@@ -77,6 +85,32 @@ pub State is saved_state.Stored {
     kept_plans_have_coaches =
       tx.keeps_rule("a plan belongs to a coach in its league", plans_have_coaches)
     proved require kept_plans_have_coaches
+
+    plans_leave_too = leagues.all_changes(before.leagues, (id, was, new) => {
+      every_coach(was, coach => is_coaching(new, coach) or not plans.has((coach, id)))
+    })
+
+    kept_plans_leave_too = tx.keeps_rule("a coach's plan leaves with her", plans_leave_too)
+    proved require kept_plans_leave_too
+
+    joins_herself = leagues.all_changes(before.leagues, (_, was, new) => {
+      is_open = was is none or was?.invitation() is not none
+      every_coach(new, coach => is_coaching(was, coach) or (coach == tx.user_id and is_open))
+    })
+
+    kept_joins_herself =
+      tx.keeps_rule("a coach joins a league by herself, and before its season", joins_herself)
+    proved require kept_joins_herself
+
+    // Only an abandoned league's results can be deleted, so this keeps them for its coaches.
+    deleted_once_empty = leagues.all_changes(before.leagues, (id, was, new) => {
+      if new is none { return has_no_coach(was) }
+      has_no_coach(new) or before.is_abandoned(id) or not after.is_abandoned(id)
+    })
+
+    kept_deleted_once_empty =
+      tx.keeps_rule("a league is kept while it has a coach", deleted_once_empty)
+    proved require kept_deleted_once_empty
 
     plans_in_time = plans.all_changes(before.plans, ((_, league_id), _, new) => {
       new is none or before.leagues.get(league_id)?.is_mid_round(tx.now) != true
@@ -109,6 +143,30 @@ pub State is saved_state.Stored {
     kept_results_are_real =
       tx.keeps_rule("a result comes after kick-off, and is its replay's score", results_are_real)
     proved require kept_results_are_real
+
+    // With "no plan is written after kick-off", the next two say that a fixture is played by the
+    // plans as they stood at its kick-off.
+    played_in_turn = fixtures.all_changes(before.fixtures, ((league_id, _), was, new) => {
+      fixture = new else return before.is_abandoned(league_id)
+      result = fixture.result else return was is none
+      was == Fixture { ..fixture, result: none }
+        and before.leagues.get(league_id)?.next_round()
+          == Round { number: fixture.round, kick_off: result.kick_off }
+    })
+
+    kept_played_in_turn =
+      tx.keeps_rule("a fixture is played as drawn, in its round", played_in_turn)
+    proved require kept_played_in_turn
+
+    rounds_in_turn = leagues.all_changes(before.leagues, (id, was, new) => {
+      round = was?.next_round() else return true
+      if new?.next_round() == round or after.is_abandoned(id) { return true }
+      fixtures.all().under(id).values().all(it => it.round != round.number or it.result is not none)
+    })
+
+    kept_rounds_in_turn =
+      tx.keeps_rule("a round stays next until all of it has been played", rounds_in_turn)
+    proved require kept_rounds_in_turn
 
     tx.guard_rule(
       "a coach is in at most 10 leagues",
