@@ -5,7 +5,7 @@ import server/http { Created, Reply, Request, Response, SignedIn }
 import server/verbs { Verbs }
 import ./access
 import ./league { League, Name, Round, new_invitation }
-import ./state { database }
+import ./state { State, database }
 
 pub fn add_routes(edit router: http.Router<Text>) {
   router.write("POST /leagues", found)
@@ -67,17 +67,23 @@ fn join(caller: SignedIn<Text>, request: Request, new: NewTeam) -> Response {
   })
 }
 
-data LeagueList is Json { leagues: List<LeagueView> }
+pub data LeagueList is Json { leagues: List<LeagueView> }
 
 fn list(caller: SignedIn<Text>, request: Request) -> LeagueList {
-  database.read(request, state => {
-    mine = state.leagues.all_with_key(it => it.coach, caller.id).to_list()
-    LeagueList { leagues: mine.map(((id, league)) => view(id, league, caller.id)) }
-  })
+  database.read(request, state => list_for(state, caller.id))
+}
+
+pub fn list_for(state: State, coach: Str) -> LeagueList {
+  mine = state.leagues.all_with_key(it => it.coach, coach).to_list()
+  LeagueList { leagues: mine.map(((id, league)) => view(id, league, coach)) }
 }
 
 fn show(caller: SignedIn<Text>, request: Request, id: Str) -> LeagueView {
-  database.read(request, state => view(id, access.seat(state, caller.id, id).league, caller.id))
+  database.read(request, state => view_for(state, caller.id, id))
+}
+
+pub fn view_for(state: State, coach: Str, id: Str) -> LeagueView {
+  view(id, access.seat(state, coach, id).league, coach)
 }
 
 fn leave(caller: SignedIn<Text>, request: Request, id: Str, team: Str) -> Response {

@@ -11,7 +11,7 @@ import ./leagues
 import ./schedule
 import ./season
 import ./standings { Standing }
-import ./state { database }
+import ./state { State, database }
 import ./watching { ReplayPage, Wanted }
 
 pub fn add_routes(edit router: http.Router<Text>) {
@@ -45,9 +45,9 @@ fn start(caller: SignedIn<Text>, request: Request, id: Str, new: NewSeason) -> R
   })
 }
 
-data Entrant { id: Text, name: Text, goals: Int? }
-data MatchView { number: Int, round: Int, kick_off: Moment, home: Entrant, away: Entrant }
-data MatchList is Json { matches: List<MatchView> }
+pub data Entrant { id: Text, name: Text, goals: Int? }
+pub data MatchView { number: Int, round: Int, kick_off: Moment, home: Entrant, away: Entrant }
+pub data MatchList is Json { matches: List<MatchView> }
 
 fn view(league: League, number: Int, fixture: Fixture) -> MatchView {
   (home, away) = (league.team(fixture.home), league.team(fixture.away))
@@ -61,13 +61,15 @@ fn view(league: League, number: Int, fixture: Fixture) -> MatchView {
 }
 
 fn list(caller: SignedIn<Text>, request: Request, id: Str) -> MatchList {
-  database.read(request, state => {
-    seat = access.seat(state, caller.id, id)
-    fixtures = state.fixtures.all().under(id).to_list()
-    MatchList {
-      matches: fixtures.map((((_, number), fixture)) => view(seat.league, number, fixture)),
-    }
-  })
+  database.read(request, state => list_for(state, caller.id, id))
+}
+
+pub fn list_for(state: State, coach: Str, id: Str) -> MatchList {
+  seat = access.seat(state, coach, id)
+  fixtures = state.fixtures.all().under(id).to_list()
+  MatchList {
+    matches: fixtures.map((((_, number), fixture)) => view(seat.league, number, fixture)),
+  }
 }
 
 fn replay(
@@ -77,21 +79,23 @@ fn replay(
   number: Int,
   wanted: Wanted,
 ) -> ReplayPage {
-  database.read(request, state => {
-    _ = access.seat(state, caller.id, id)
-    watching.page(error.found(state.replays.get((id, number))), wanted)
-  })
+  database.read(request, state => replay_for(state, caller.id, id, number, wanted))
+}
+
+pub fn replay_for(state: State, coach: Str, id: Str, number: Int, wanted: Wanted) -> ReplayPage {
+  _ = access.seat(state, coach, id)
+  watching.page(error.found(state.replays.get((id, number))), wanted)
 }
 
 fn tell(caller: SignedIn<Text>, request: Request, id: Str, number: Int) -> Response {
-  text = database.read(request, state => {
-    league = access.seat(state, caller.id, id).league
-    fixture = error.found(state.fixtures.get((id, number)))
-    played = error.found(state.replays.get((id, number)))
-    commentary.tell(played, club(league, fixture.home), club(league, fixture.away))
-  })
+  http.text(200, database.read(request, state => commentary_for(state, caller.id, id, number)))
+}
 
-  http.text(200, text)
+pub fn commentary_for(state: State, coach: Str, id: Str, number: Int) -> Text {
+  league = access.seat(state, coach, id).league
+  fixture = error.found(state.fixtures.get((id, number)))
+  played = error.found(state.replays.get((id, number)))
+  commentary.tell(played, club(league, fixture.home), club(league, fixture.away))
 }
 
 fn club(league: League, team_id: Str) -> Club {
@@ -100,11 +104,13 @@ fn club(league: League, team_id: Str) -> Club {
   Club { name: league.teams[place].name, place }
 }
 
-data LeagueTable is Json { teams: List<Standing> }
+pub data LeagueTable is Json { teams: List<Standing> }
 
 fn show_table(caller: SignedIn<Text>, request: Request, id: Str) -> LeagueTable {
-  database.read(request, state => {
-    teams = access.seat(state, caller.id, id).league.teams
-    LeagueTable { teams: standings.standings(teams, state.fixtures.all().under(id).values()) }
-  })
+  database.read(request, state => table_for(state, caller.id, id))
+}
+
+pub fn table_for(state: State, coach: Str, id: Str) -> LeagueTable {
+  teams = access.seat(state, coach, id).league.teams
+  LeagueTable { teams: standings.standings(teams, state.fixtures.all().under(id).values()) }
 }
