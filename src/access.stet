@@ -11,6 +11,10 @@ pub check Seat { pub readonly league: League, pub readonly team: Team }
 
 // To anyone who isn't coaching in it, a league doesn't exist.
 pub fn seat(state: State, user_id: Str, league_id: Str) -> Seat {
+  claim succeeds
+    == (state.leagues.row(league_id) is some(hers)
+      and hers.teams.any(team => team.coach == user_id))
+  claim if succeeds { state.leagues.row(league_id) == result.league }
   claim if succeeds { result.team.coach is some(coach) and coach == user_id }
 
   league = error.found(state.leagues.get(league_id))

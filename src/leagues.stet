@@ -74,6 +74,13 @@ fn list(caller: SignedIn<Text>, request: Request) -> LeagueList {
 }
 
 pub fn list_for(state: State, coach: Str) -> LeagueList {
+  // She's shown only leagues that she coaches in.
+  claim every shown in result.leagues {
+    state.leagues.row(shown.id) is some(league)
+      and league.teams.any(team => team.coach == coach)
+      and shown == view(shown.id, league, coach)
+  }
+
   mine = state.leagues.all_with_key(it => it.coach, coach).to_list()
   LeagueList { leagues: mine.map(((id, league)) => view(id, league, coach)) }
 }

@@ -15,6 +15,7 @@ import ./access
 import ./accounts
 import ./coaching
 import ./practice
+import ./privacy
 import ./leagues
 import ./matches
 import ./reports

@@ -2,9 +2,10 @@
 import error
 import json { Json }
 import server/http { Request, SignedIn }
+import server/store
 import server/verbs { Verbs }
 import ./access
-import ./game/replay { End }
+import ./game/replay { End, Replay }
 import ./game/scouting { Film, Habit, Lane, Pressing }
 import ./league { Fixture }
 import ./state { State, database }
@@ -34,20 +35,29 @@ fn scout(caller: SignedIn<Text>, request: Request, id: Str, team: Str, span: Spa
 pub fn report_for(state: State, coach: Str, id: Str, team: Str, span: Span) -> Report {
   seat = access.seat(state, coach, id)
   scouted = error.found(seat.league.teams.first_where(it => it.id == team))
-  played = matches_played(state.fixtures.all().under(id).to_list(), team)
-  chosen = played.last_items(span.last else played.size)
-  films = chosen.map(((number, end)) => {
-    Film { end, replay: state.replays.get((id, number)) else panic("a result has its replay") }
-  })
+  chosen = latest_matches(state.fixtures, id, team, span)
+  report(scouted.name, chosen, films_of(state.replays, id, chosen))
+}
 
+fn report(team_name: Str, chosen: [(Int, End)], films: [Film]) -> Report {
   Report {
-    team: scouted.name,
+    team: team_name,
     matches: chosen.map(((number, _)) => number),
     patterns: scouting.habits(films, :pattern),
     broken_off: scouting.habits(films, :broken_off),
     lanes: scouting.lanes(films),
     presses: scouting.presses(films),
   }
+}
+
+fn latest_matches(
+  fixtures: store.Table<(Text, Int), Fixture>,
+  league_id: Str,
+  team: Str,
+  span: Span,
+) -> List<(Int, End)> {
+  played = matches_played(fixtures.all().under(league_id).to_list(), team)
+  copy played.last_items(span.last else played.size)
 }
 
 // Each match's number, and the end that the team played at, oldest first.
@@ -60,4 +70,28 @@ fn matches_played(fixtures: [((Text, Int), Fixture)], team: Str) -> List<(Int, E
   }
 
   found
+}
+
+fn films_of(
+  replays: store.Table<(Text, Int), Replay, store.OnDisk>,
+  league_id: Str,
+  chosen: [(Int, End)],
+) -> List<Film> {
+  claim result == saved_films(replays, league_id, chosen)
+
+  chosen.map(((number, end)) => {
+    Film { end, replay: replays.get((league_id, number)) else panic("a result has its replay") }
+  })
+}
+
+spec fn saved_films(
+  replays: store.Table<(Text, Int), Replay, store.OnDisk>,
+  league_id: Str,
+  chosen: [(Int, End)],
+) -> [Film] {
+  opaque
+  chosen.map(((number, end)) => Film {
+    end,
+    replay: replays.row((league_id, number)) else Replay { plays: [] },
+  })
 }

@@ -12,6 +12,11 @@ pub data LeagueIndexes { coach: store.Index<Text>, invitation: store.Index<Text>
 
 pub LeagueIndexes is store.Indexes<Text, League> {
   fn add_keys(edit self, _id: Text, league: League) {
+    claim every coach: Text {
+      @coach.has(coach)
+        == ((old @coach).has(coach) or league.teams.any(team => team.coach == coach))
+    }
+
     if league.invitation() is some(code) { @invitation.add_unique(code) }
     @due.add(league.due())
     for team in league.teams {
