@@ -1,14 +1,18 @@
 // These tests run the real server on a simulated network, disk and clock.
-import json
+import json { Json }
 import tasks
+import time
 import server/access_test { Customer }
 import server/request_search
-import server/scenarios { Reply, TestClient, anonymous, as_user, day, kill, start, wait }
+import server/scenarios {
+  Reply, TestClient, anonymous, as_user, day, kill, set_disk_fault, start, wait,
+}
 import server/two_worlds
 import ./game/pattern { Pattern, Steps, steps }
 import ./game/plan { Plan, house_plan, random_plan }
 import ./game/referee
-import ./game/replay { Replay }
+import ./game/replay { End, Replay }
+import ./game/scouting { Film, Habit, Lane, Pressing }
 
 fn with_server(scenario: fn()) { scenarios.run(main, scenario) }
 
@@ -135,6 +139,25 @@ test "a rival can't tell anything about a plan that hasn't been played" with sce
       outsiders: [bo, anonymous()],
       () => ann.put("{path_of(league)}/plan", plan_for(one_two)),
     )
+  })
+}
+
+// Ann has a league in only one world. Bo has his own in both, so he may call every route.
+test "an outsider can't tell that a league was founded, joined or played" with scenarios {
+  set_time_limit(5m)
+  two_worlds.run(with_server, worlds => {
+    (ann, bo, cy) = (sign_up("ann"), sign_up("bo"), sign_up("cy"))
+    _ = start_season(bo, path_of(found_league(bo)))
+    wait(2m)
+    hidden = worlds.secretly(owner: ann, outsiders: [bo, anonymous()], () => {
+      league = found_league(ann)
+      _ = join_league(cy, league, "bo's team")
+      _ = start_season(ann, path_of(league))
+      wait(2m)
+      league
+    })
+
+    _ = bo.put("{path_of(hidden)}/plan", plan_for(one_two))
   })
 }
 
@@ -265,6 +288,102 @@ test "a rival scouts what was played, and never what was only planned" with scen
     expect latest.text_at("patterns.0.steps.0") == "left carries to b6"
     expect bo.get("{path}/teams/nobody/scouting").status() == 404
     expect sign_up("cy").get(scouting).status() == 404
+  })
+}
+
+test "each team plays by its own coach's plan for that league, and is scouted from its own end"
+    with scenarios {
+  with_server(() => {
+    (ann, bo, path) = start_derby()
+    (hers, theirs) = (random_plan(1), random_plan(2))
+    expect ann.put("{path}/plan", json.encode(hers)).status() == 204
+    expect bo.put("{path}/plan", json.encode(theirs)).status() == 204
+
+    // Ann's other league plays at the same time, and none of it may get into this one.
+    other = path_of(found_league(ann))
+    expect ann.put("{other}/plan", plan_for(one_two)).status() == 204
+    expect start_season(ann, other).status() == 201
+
+    wait(day * 8)
+    (first, second) = (replay_of(bo, path, 1), replay_of(bo, path, 2))
+    referee.audit(first, hers, theirs)
+    referee.audit(second, theirs, hers)
+
+    films = [Film { end: :home, replay: first }, Film { end: :away, replay: second }]
+    report = bo.get("{team_path(ann, path)}/scouting")
+    expect report.text_at("team") == "ann's team" and report.json_at("matches") == "[1,2]"
+    expect json.decode<Counts>(report.body) == Counts {
+      patterns: scouting.habits(films, :pattern),
+      broken_off: scouting.habits(films, :broken_off),
+      lanes: scouting.lanes(films),
+      presses: scouting.presses(films),
+    }
+
+    listed = bo.get("{path}/matches")
+    expect listed.int_at("matches.size") == 2
+    for index, played in [first, second] {
+      expect listed.int_at("matches.{index}.home.goals") == played.goals(:home)
+      expect listed.int_at("matches.{index}.away.goals") == played.goals(:away)
+    }
+
+    table = bo.get("{path}/table")
+    place = if table.text_at("teams.0.name") == "ann's team" { 0 } else { 1 }
+    expect table.int_at("teams.{place}.goals_for") == first.goals(:home) + second.goals(:away)
+    expect table.int_at("teams.{place}.goals_against") == first.goals(:away) + second.goals(:home)
+  })
+}
+
+data Counts is Json {
+  patterns: List<Habit>,
+  broken_off: List<Habit>,
+  lanes: List<Lane>,
+  presses: List<Pressing>,
+}
+
+test "while a round is overdue, nobody changes her plan or leaves" with scenarios {
+  with_server(() => {
+    (ann, bo, path) = start_derby()
+    team = team_path(ann, path)
+    set_disk_fault(:full)
+    wait(10m)
+    set_disk_fault(:ok)
+    expect ann.put("{path}/plan", plan_for(one_two)).text_at("error") == "mid_round"
+    expect ann.delete(team).text_at("error") == "mid_round"
+
+    wait(5m)
+    referee.audit(replay_of(bo, path, 1), house_plan(), house_plan())
+    expect ann.put("{path}/plan", plan_for(one_two)).status() == 204
+  })
+}
+
+test "plans that are sent around kick-off count just if they were saved before it" with scenarios {
+  set_time_limit(5m)
+  with_server(() => {
+    (ann, bo, path) = start_derby()
+    kick_off = time.parse(ann.get(path).text_at("next_round.kick_off")) else panic("it's a time")
+    sent = json.decode<Plan>(plan_for(one_two))
+    wait(kick_off - Clock.now() - each(1s, 1ms, 0s))
+    replies = simulate(only: [], () => {
+      tasks.map_index(2, i => {
+        began = Clock.now()
+        status = [ann, bo][i].put("{path}/plan", plan_for(one_two)).status()
+        (began, status, Clock.now())
+      })
+    })
+
+    wait(1m)
+    played = replay_of(bo, path, 1)
+    used = List.filled_by(2, i => {
+      (began, status, ended) = replies[i]
+      habits = scouting.habits([Film { end: End.all[i], replay: played }], :pattern)
+      was_used = habits.any(habit => habit.steps == steps(one_two))
+      expect status == 204 or (status == 409 and ended >= kick_off and not was_used)
+      if ended < kick_off { expect was_used }
+      if began >= kick_off { expect not was_used }
+      if was_used { sent } else { house_plan() }
+    })
+
+    referee.audit(played, used[0], used[1])
   })
 }
 
