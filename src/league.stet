@@ -67,6 +67,8 @@ pub fn League.due(self) -> Moment? {
 
 // From kick-off until the server has played the round, which is usually an instant.
 pub fn League.is_mid_round(self, now: Moment) -> Bool {
+  claim result == (@phase is :playing(round) and round.kick_off <= now)
+
   @next_round() is some(round) and now >= round.kick_off
 }
 
@@ -85,7 +87,14 @@ pub fn League.kick_off_of(self, fixture: Fixture) -> Moment {
 // The coach who has been in the league longest.
 pub fn League.organiser(self) -> Text? { @teams.filter_map(team => team.coach).first() }
 
-pub fn League.may_expel(self, coach: Str) -> Bool { @phase is :open(_) and @organiser() == coach }
+pub fn League.may_expel(self, coach: Str) -> Bool {
+  claim result
+    == (@phase is :open(_)
+      and @teams.first_where(team => team.coach is not none) is some(oldest)
+      and oldest.coach == coach)
+
+  @phase is :open(_) and @organiser() == coach
+}
 
 pub fn League.add_team(edit self, id: Str, name: Name, coach: Str) {
   require @phase is :open(_)

@@ -62,6 +62,16 @@ fn latest_matches(
 
 // Each match's number, and the end that the team played at, oldest first.
 fn matches_played(fixtures: [((Text, Int), Fixture)], team: Str) -> List<(Int, End)> {
+  // Each of the team's matches that has a result is there once, with its own end, and no other is.
+  claim every number: Int {
+    result.count(it => it.0 == number and it.1 == :home) == fixtures.count(
+      ((key, it)) => key.1 == number and it.result is not none and it.home == team
+    )
+      and result.count(it => it.0 == number and it.1 == :away) == fixtures.count(
+        ((key, it)) => key.1 == number and it.result is not none and it.away == team
+      )
+  }
+
   var found = List<(Int, End)>()
   for ((_, number), fixture) in fixtures {
     if fixture.result is none { continue }

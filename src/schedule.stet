@@ -29,6 +29,10 @@ pub fn pairings(teams: Size) -> List<Pairing> {
 // A week after the last one. If that round was played very late, as after an outage, the next is
 // put off by whole weeks, so that the coaches still have a day to scout it.
 pub fn next_kick_off(last: Moment, now: Moment) -> Moment {
+  // The coaches have a day to scout, and wait no longer than it takes to give them that.
+  claim result >= last + 168h and result >= now + 24h
+  claim result == last + 168h or result - 168h < now + 24h
+
   var next = last + week
   while next < now + 24h { next += week }
   next
