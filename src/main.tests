@@ -172,7 +172,7 @@ test "the organiser starts the season, and the house makes up an odd number" wit
     }
 
     expect bo.post("{path}/season", "\{}").status() == 403
-    for time in ["2027-02-28T16:30:00Z", "9999-01-01T00:00:00Z"] {
+    for time in ["2027-02-28T16:30:00Z", "2028-03-02T00:00:00Z", "9999-01-01T00:00:00Z"] {
       body = json.object().put("first_kick_off", time).finish()
       expect ann.post("{path}/season", body).text_at("error") == "bad_kick_off"
     }
@@ -184,6 +184,11 @@ test "the organiser starts the season, and the house makes up an odd number" wit
 
     fixtures = cy.get("{path}/matches")
     expect fixtures.int_at("matches.size") == 12
+    pairs = List.filled_by(12, i => {
+      (fixtures.text_at("matches.{i}.home.name"), fixtures.text_at("matches.{i}.away.name"))
+    })
+
+    expect Set.of(pairs).size == 12 and pairs.all(((home, away)) => home != away)
     expect fixtures.text_at("matches.1.kick_off").starts_with("2027-03-05T16:30:00")
     expect fixtures.text_at("matches.11.kick_off").starts_with("2027-04-09T16:30:00")
   })
@@ -404,6 +409,32 @@ test "a coach whom the organiser removed can't come back by the old invitation" 
     expect bo.get(path).status() == 404 and join_league(bo, league, "Homa").status() == 404
     expect join_league(bo, ann.get(path), "Homa").status() == 201
     expect json.decode<Plan>(bo.get("{path}/plan").body) == house_plan()
+  })
+}
+
+test "a coach who was removed can't see the league by repeating an old request" with scenarios {
+  with_server(() => {
+    (ann, bo) = (sign_up("ann"), sign_up("bo"))
+    league = found_league(ann)
+    repeater = bo.with_header("idempotency-key", "0b1f6c52-7a0e-4c11-9d57-3e8a2f64c9b0")
+    for _ in 0..2 {
+      expect join_league(repeater, league, "Homa").contains("ann's team")
+    }
+
+    expect ann.delete(team_path(bo, path_of(league))).status() == 204
+    expect not join_league(repeater, league, "Homa").contains("ann's team")
+  })
+}
+
+test "the same fixture in two leagues gets different dice" with scenarios {
+  with_server(() => {
+    ann = sign_up("ann")
+    paths = [path_of(found_league(ann)), path_of(found_league(ann))]
+    season = json.object().put("first_kick_off", Clock.now() + 1m).finish()
+    for path in paths { expect ann.post("{path}/season", season).status() == 201 }
+
+    wait(2m)
+    expect replay_of(ann, paths[0], 1) != replay_of(ann, paths[1], 1)
   })
 }
 

@@ -117,6 +117,9 @@ test "a league's rows are all deleted once its last coach has gone" {
     before = copy state
     season.tend(edit state, edit tx, "l")
     saved_state.run_rules(before, state, edit tx)
+
+    // The job saves nothing of a step that doesn't remove its league or give it a later time.
+    if state.leagues.get("l") is some(league) { expect league.due() is some(due) and due > tx.now }
   }
 
   expect tx.broken_rule is none
