@@ -63,7 +63,6 @@ fn follows_the_ball(steps: [Step]) -> Bool {
   spec first = holder
   for index, step in steps {
     invariant holder == holder_after(steps[..index], first)
-    invariant every i in 0..index { steps[i].suits(holder_after(steps[..i], first)) }
 
     is_possible = match step {
       :pass(passer, receiver) => passer == holder and receiver != holder

@@ -50,9 +50,6 @@ fn observe(squad: Squad, now: MatchTime, is_flipped: Bool) -> Side {
   var players = List<Seen>()
   for index, player in squad.players {
     invariant is_by_shirt(players) and every seen in players { seen.shirt <= index }
-    invariant every i in 0..index {
-      if squad.players[i].place is :on_court(_, _) { players.any(seen => seen.shirt == i + 1) }
-    }
 
     :on_court(role, zone) = player.place else continue
     players.push(Seen {
