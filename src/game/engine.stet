@@ -93,6 +93,8 @@ pub fn play(home: Plan, away: Plan, seed: u64) -> Replay {
 }
 
 fn Match.play_half(edit self) {
+  claim never uses Squad.new  // A fresh squad would forget who was sent off.
+
   @half_ends = @clock + half_seconds
   var start = @kick_off()
   loop {
@@ -107,6 +109,7 @@ fn Match.play_half(edit self) {
 
 fn Match.half_time(edit self) {
   claim @attack.fouls == 0 and @defence.fouls == 0
+  claim never uses Squad.new
 
   if @attack.end == :home { @change_possession() }
   @attack.fouls = 0
@@ -193,14 +196,12 @@ fn Match.improvise(edit self) {
 }
 
 fn Match.perform(edit self, step: Step) {
+  proved require @is_on_time()
   proved require step.suits(@holder)
   claim @has_recorded(old self, [step]) or (fails and @has_recorded(old self, []))
   claim if succeeds {
-    @holder == if step is :pass(_, receiver) { receiver } else { old @holder }
+    @is_on_time() and @holder == if step is :pass(_, receiver) { receiver } else { old @holder }
   }
-
-  proved require @is_on_time()
-  claim if succeeds { @is_on_time() }
 
   match step {
     :pass(_, receiver) => @pass(receiver)
@@ -219,10 +220,9 @@ spec fn Match.has_recorded(self, before: Match, steps: [Step]) -> Bool {
 // Actions
 
 fn Match.pass(edit self, to: Role) {
-  claim @has_recorded(old self, [:pass(old @holder, to)])
-  claim if succeeds { @holder == to }
   proved require @is_on_time()
-  claim if succeeds { @is_on_time() }
+  claim @has_recorded(old self, [:pass(old @holder, to)])
+  claim if succeeds { @is_on_time() and @holder == to }
 
   roll = @roll()
   seen = @positions()
@@ -246,8 +246,8 @@ fn Match.pass(edit self, to: Role) {
 // The defenders move first, so a runner is a beat ahead of her marker, unless their press has
 // singled her out.
 fn Match.run(edit self, runner: Role, to: Zone) {
-  claim @has_recorded(old self, [:run(runner, to)]) or (fails and @has_recorded(old self, []))
   proved require @is_on_time()
+  claim @has_recorded(old self, [:run(runner, to)]) or (fails and @has_recorded(old self, []))
 
   from = @attacker(runner).zone
   loop {
@@ -264,8 +264,8 @@ fn Match.run(edit self, runner: Role, to: Zone) {
 }
 
 fn Match.carry(edit self, to: Zone) {
-  claim @has_recorded(old self, [:carry(@holder, to)]) or (fails and @has_recorded(old self, []))
   proved require @is_on_time()
+  claim @has_recorded(old self, [:carry(@holder, to)]) or (fails and @has_recorded(old self, []))
 
   from = @attacker(@holder).zone
   loop {
@@ -281,8 +281,8 @@ fn Match.carry(edit self, to: Zone) {
 
 // A shot always ends the attack.
 fn Match.shoot(edit self, kick: Kick) {
-  claim fails and @has_recorded(old self, [:shoot(@holder)])
   proved require @is_on_time()
+  claim fails and @has_recorded(old self, [:shoot(@holder)])
 
   roll = @roll()
   shot = shooting.judge(@attacker(@holder), kick, @positions().defence.players, roll)
@@ -309,8 +309,8 @@ fn Match.advance(edit self, role: Role, target: Zone, reach: u8) -> Bool {
 // The defence
 
 fn Match.consider_press(edit self, cues: [Cue]) {
-  claim @has_recorded(old self, [])
   proved require @is_on_time()
+  claim @has_recorded(old self, [])
 
   // A press that's under way carries on. Otherwise the first trigger that fits starts one, and the
   // ball's row is counted from the defenders' goal.
@@ -347,8 +347,8 @@ fn Match.move_defenders(edit self) {
 
 // Each defender in the ball's zone may challenge for it. Nobody tackles the keeper.
 fn Match.challenge(edit self) {
-  claim @has_recorded(old self, [])
   proved require @is_on_time()
+  claim @has_recorded(old self, [])
   claim if succeeds { @defence == old @defence }
 
   // A foul counts against the defenders, and its kick goes by their count and where the ball is.
@@ -379,8 +379,8 @@ fn Match.challenge(edit self) {
 }
 
 fn Match.whistle(edit self, shirt: Shirt) {
-  claim @has_recorded(old self, [])
   proved require @is_on_time()
+  claim @has_recorded(old self, [])
 
   // The card that the replay shows decides whether she goes off, and a penalty starts.
   claim @recorder.events.last()?.action is some(:foul(foul))
@@ -563,9 +563,9 @@ fn Match.attacker(self, role: Role) -> Seen {
 fn Match.roll(edit self) -> Roll { Roll(@dice.below(100)) }
 
 fn Match.note(edit self, take action: Action) {
-  claim @has_recorded(old self, replay.step_shown(action))
   proved require @is_on_time()
   proved require action is not :pass(_)
+  claim @has_recorded(old self, replay.step_shown(action))
 
   event = Event { second: @clock, action, positions: @positions() }
   @recorder.note(event, @attack.squad, @defence.squad)
