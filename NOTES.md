@@ -42,10 +42,12 @@ Matches
   one, is a ten-metre kick. A free kick from row 6 on is shot at goal. The player who was fouled
   takes it, or her substitute does.
 - A red card or a second yellow leaves that role empty for two minutes, or until the team concedes
-  while it's outnumbered. Cards don't carry over to the next match.
+  while it's outnumbered. A goal ends only the oldest penalty. Someone from the bench then comes on
+  at once, even if the ball is in play. Cards don't carry over to the next match.
 - A team that's down to three players doesn't tackle, so it never has fewer.
 - A pattern isn't drawn while one of its roles is empty. With none left, the team dribbles and
   shoots, which isn't scouted as a pattern.
 - A player is rotated only if her partner has at least 10 more energy.
-- The first trigger that fits starts a press, and no other fires until that press ends.
+- The first trigger that fits starts a press, and no other fires until that press ends. It ends
+  early if the ball changes hands or play stops.
 - The pass that gets the ball to a pattern's starter counts in `lanes`, and not in the pattern.
