@@ -275,3 +275,12 @@ test "a goal ends a penalty only for a team that conceded it while outnumbered" 
   expect game.defence.squad.count_on_court() == scorers_after
   expect game.attack.squad.count_on_court() == others_after
 }
+
+test "with two players off, the role that's filled first is the one that was emptied first" {
+  (clock, stop): (MatchTime, Stop) = each((120, :wide), (60, :goal))
+  var game = at_second(clock)
+  game.defence.squad.send_off(5, 0)
+  game.defence.squad.send_off(2, 51)
+  _ = game.resume(stop)
+  expect game.attack.roles_on_court() == [:left, :right, :pivot]
+}
