@@ -16,9 +16,9 @@ data Book {
   line_up: Map<Role, Int>,  // the shirt in each role that isn't empty
   sent_off: List<Int> = [],
   booked: List<Int> = [],
-  short_until: List<Int> = [],
-  fouls: List<Int> = [],              // when each was
-  cold_until: Map<Int, Int> = Map(),  // by shirt
+  empty_until: List<(Role, Int)> = [],  // each running penalty's role and end, oldest first
+  fouls: List<Int> = [],                // when each was
+  cold_until: Map<Int, Int> = Map(),    // by shirt
 }
 
 fn Book.new(plan: Plan) -> Book {
@@ -75,7 +75,9 @@ fn audit_events(played: Replay, home: Plan, away: Plan) {
 }
 
 fn check_numbers(side: Side, book: Book, event: Event) {
-  expect side.allowed == 5 - book.short_until.count(end => event.second < end)
+  serving = book.empty_until.filter(((_, end)) => event.second < end).map(((role, _)) => role)
+  expect side.allowed == 5 - serving.size
+  expect not side.players.any(player => serving.has(player.role))
   expect 3 <= side.players.size <= side.allowed
   expect Set.of(side.players.map(player => player.shirt)).size == side.players.size
   expect side.players.size == book.line_up.size
@@ -107,7 +109,7 @@ fn check_form(side: Side, book: Book, now: Int) {
 }
 
 fn note_in_book(event: Event, edit defence: Book) {
-  defence.short_until.retain(end => event.second < end)
+  defence.empty_until.retain(((_, end)) => event.second < end)
   match event.action {
     :foul(foul) => {
       defence.fouls.push(event.second)
@@ -121,13 +123,14 @@ fn note_in_book(event: Event, edit defence: Book) {
       if foul.card is some(:second_yellow | :red) {
         defence.sent_off.push(foul.shirt)
         defence.line_up.retain((_, shirt) => shirt != foul.shirt)
-        defence.short_until.push(event.second + 120)
+        role = wearing(event.positions.defence, foul.shirt).role
+        defence.empty_until.push((role, event.second + 120))
       }
     }
     :shot(shot) => {
       is_outnumbered = event.positions.defence.players.size < event.positions.attack.players.size
-      if shot.outcome == :goal and is_outnumbered and defence.short_until.size > 0 {
-        _ = defence.short_until.remove(0)
+      if shot.outcome == :goal and is_outnumbered and defence.empty_until.size > 0 {
+        _ = defence.empty_until.remove(0)
       }
     }
     else => {}
