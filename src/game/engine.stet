@@ -7,7 +7,7 @@ import ./plan { Cue, Plan, Trigger }
 import ./positions { Positions, Seen }
 import ./replay { Action, End, Event, Foul, Move, Play, Press, Recorder, Replay, Tackle }
 import ./shooting { Kick }
-import ./squad { MatchTime, Shirt, Squad }
+import ./squad { MatchTime, Penalty, Shirt, Squad }
 import ./team { Team }
 import ./defending
 import ./tackling
@@ -382,12 +382,14 @@ fn Match.whistle(edit self, shirt: Shirt) {
   proved require @is_on_time()
   claim @has_recorded(old self, [])
 
-  // The card that the replay shows decides whether she goes off, and a penalty starts.
+  // The card that the replay shows decides whether she goes off, and a penalty starts for her role.
   claim @recorder.events.last()?.action is some(:foul(foul))
     and foul.shirt == shirt
     and if foul.card is some(:second_yellow | :red) {
       @defence.squad.player(shirt).place is :sent_off
-        and @defence.squad.penalties == old @defence.squad.penalties + [@clock + 120]
+        and (old @defence.squad).player(shirt).place is :on_court(role, _)
+        and @defence.squad.penalties
+          == old @defence.squad.penalties + [Penalty { role, ends: @clock + 120 }]
     } else {
       @defence.squad.penalties == old @defence.squad.penalties
     }
@@ -436,7 +438,9 @@ spec fn Match.is_on_time(self) -> Bool {
   @attack.squad.has_none_overdue(@clock) and @defence.squad.has_none_overdue(@clock)
 }
 
-spec fn running(penalties: [Int], now: Int) -> [Int] { penalties.filter(end => now < end) }
+spec fn running(penalties: [Penalty], now: Int) -> [Penalty] {
+  penalties.filter(penalty => now < penalty.ends)
+}
 
 // Restarts
 

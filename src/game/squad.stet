@@ -48,12 +48,25 @@ pub fn Player.form(self, now: MatchTime) -> Percent {
   50 + @energy / 200 - if is_cold { 20 } else { 0 }
 }
 
+pub fn Player.plays_in(self, role: Role) -> Bool { @place is :on_court(hers, _) and hers == role }
+
+// A sending-off leaves this role empty until then.
+pub data Penalty { role: Role, ends: Int }
+
 pub type Squad {
-  pub readonly players: List<Player>,      // by shirt, from 1
-  pub readonly penalties: List<Int> = [],  // when each sending-off will have been served
+  pub readonly players: List<Player>,          // by shirt, from 1
+  pub readonly penalties: List<Penalty> = [],  // oldest first
 }
   claim @players.size == 9
   claim @players.count(player => player.place is :on_court(_, _)) + @penalties.size <= 5
+
+  // A role has at most one player, and none while its penalty is running.
+  claim every j in 0..9 {
+    if @players[j].place is :on_court(role, _) {
+      (every i in 0..j { not @players[i].plays_in(role) })
+        and (every penalty in @penalties { penalty.role != role })
+    }
+  }
 
   // Nobody comes back from a sending-off.
   claim every method {
@@ -86,7 +99,7 @@ pub fn Squad.count_on_court(self) -> Int {
 pub fn Squad.allowed(self) -> Int { 5 - @penalties.size }
 
 pub spec fn Squad.has_none_overdue(self, now: Int) -> Bool {
-  every end in @penalties { now < end }
+  every penalty in @penalties { now < penalty.ends }
 }
 
 // Who is playing in this role, and where she stands.
@@ -105,15 +118,24 @@ pub fn Squad.in_role(self, role: Role) -> (Shirt, Zone)? {
   none
 }
 
-// Returns false, and leaves her where she is, unless she's on the bench and the team has room.
+// Whether nobody is playing in this role, and no penalty is keeping it empty.
+pub fn Squad.is_open(self, role: Role) -> Bool {
+  not @players.any(player => player.plays_in(role))
+    and not @penalties.any(penalty => penalty.role == role)
+}
+
+// Returns false, and leaves her where she is, unless she's on the bench, the role is open and the
+// team has room.
 pub fn Squad.enter(edit self, shirt: Shirt, role: Role, zone: Zone, at: MatchTime?) -> Bool {
   claim result
     == ((old self).player(shirt).place is :bench
+      and (old self).is_open(role)
       and (old self).count_on_court() < (old self).allowed())
 
   claim @count_on_court() == (old self).count_on_court() + if result { 1 } else { 0 }
 
-  if @player(shirt).place is not :bench or @count_on_court() >= @allowed() { return false }
+  has_room = @is_open(role) and @count_on_court() < @allowed()
+  if @player(shirt).place is not :bench or not has_room { return false }
   @players[shirt - 1] = Player { ..@player(shirt), place: :on_court(role, zone), came_on: at }
   true
 }
@@ -163,17 +185,18 @@ pub fn Squad.book(edit self, shirt: Shirt) { @players[shirt - 1].is_booked = tru
 // The team plays a player short for the next two minutes.
 pub fn Squad.send_off(edit self, shirt: Shirt, now: MatchTime) {
   claim @player(shirt).place is :sent_off
-  claim @penalties == old @penalties + [now + 120]
+  claim (old self).player(shirt).place is :on_court(hers, _)
+    and @penalties == old @penalties + [Penalty { role: hers, ends: now + 120 }]
 
-  if @player(shirt).place is not :on_court(_, _) { panic("only a player on court is sent off") }
+  :on_court(role, _) = @player(shirt).place else panic("only a player on court is sent off")
   @players[shirt - 1].place = :sent_off
-  @penalties.push(now + penalty_seconds)
+  @penalties.push(Penalty { role, ends: now + penalty_seconds })
 }
 
 pub fn Squad.serve_penalties(edit self, now: MatchTime) {
-  claim @penalties == (old @penalties).filter(end => end > now)
+  claim @penalties == (old @penalties).filter(penalty => penalty.ends > now)
 
-  @penalties.retain(end => end > now)
+  @penalties.retain(penalty => penalty.ends > now)
 }
 
 // A goal against a team that's outnumbered ends its oldest penalty.

@@ -31,9 +31,10 @@ test "a goal ends one penalty, and only if the team was outnumbered" {
   squad.send_off(5, 100)
   squad.send_off(4, 110)
   squad.concede(3)
-  expect squad.penalties == [220, 230]
+  expect squad.penalties
+    == [Penalty { role: :pivot, ends: 220 }, Penalty { role: :right, ends: 230 }]
   squad.concede(5)
-  expect squad.penalties == [230]
+  expect squad.penalties == [Penalty { role: :right, ends: 230 }]
 }
 
 test "running tires a player, sprinting tires her more, and the bench restores her" {

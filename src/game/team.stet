@@ -49,11 +49,11 @@ pub fn Team.rotate(edit self, role: Role, now: MatchTime) -> Substitution? {
   Substitution { team: @end, off, on }
 }
 
-// Brings someone on in an empty role, if the team is allowed another player.
+// Brings someone on in a role whose penalty is over.
 pub fn Team.fill_gap(edit self, now: MatchTime) -> Substitution? {
-  role = try pattern.outfield.first_where(role => @squad.in_role(role) is none)
+  role = try pattern.outfield.first_where(role => @squad.is_open(role))
   on = try (@freshest_on_bench(@shirts_for(role)) else @freshest_on_bench([2, 3, 4, 5, 6, 7, 8, 9]))
-  if not @squad.enter(on, role, bench_zone, now) { return none }
+  if not @squad.enter(on, role, bench_zone, now) { panic("a team with an open role has room") }
   Substitution { team: @end, off: none, on }
 }
 
