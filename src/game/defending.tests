@@ -1,3 +1,4 @@
+import ./court { zone }
 import ./positions { Side, fresh }
 import ./plan { Percent }
 
@@ -45,4 +46,18 @@ test "a player sprints if her energy is 35 or more" {
   player = fresh(2, :fixo, "c2")
   expect sprint_reach(Seen { ..player, energy: 35 }) == 2
   expect sprint_reach(Seen { ..player, energy: 34 }) == 1
+}
+
+test "the lane is closed on the right wing, as it is on the left" {
+  (ball, pivot) = each(("a4", "b7"), ("e4", "d7"))
+  holder = fresh(3, :left, ball)
+  defenders = [fresh(2, :fixo, "c6"), fresh(5, :pivot, "c4")]
+  positions = Positions {
+    attack: Side { allowed: 3, players: [holder, fresh(5, :pivot, pivot)] },
+    defence: Side { allowed: 3, players: defenders },
+  }
+
+  next =
+    moves(positions, holder, plan.house_plan().posts, Trigger { on: :pass_to_left, cut: :pivot })
+  expect next.any(((_, at)) => court.cover(zone(ball), zone(pivot), at) == :in_lane)
 }
