@@ -40,6 +40,9 @@ pub fn Zone.toward(self, target: Zone, reach: u8) -> Zone {
 }
 
 pub fn Zone.halfway_to(self, other: Zone) -> Zone {
+  // She's in the lane, or on the receiver if there's no zone between the two.
+  claim cover(self, other, result) == if @distance(other) >= 2 { :in_lane } else { :on_target }
+
   Zone { file: (@file + other.file) / 2, row: (@row + other.row) / 2 }
 }
 

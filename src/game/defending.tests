@@ -1,6 +1,7 @@
 import ./court { zone }
 import ./positions { Side, fresh }
-import ./plan { Percent }
+import ./engine
+import ./plan { Percent, Post, random_plan }
 
 // Where the defenders go, in order of shirt, when the attacking left has the ball in this zone.
 // Their posts are c7, d6, b6 and c4.
@@ -60,4 +61,39 @@ test "the lane is closed on the right wing, as it is on the left" {
   next =
     moves(positions, holder, plan.house_plan().posts, Trigger { on: :pass_to_left, cut: :pivot })
   expect next.any(((_, at)) => court.cover(zone(ball), zone(pivot), at) == :in_lane)
+}
+
+fn Zone.mirrored(self) -> Zone { Zone { file: 6 - @file, row: @row } }
+fn Seen.mirrored(self) -> Seen { Seen { ..self, zone: @zone.mirrored() } }
+
+fn Side.mirrored(self) -> Side {
+  Side { ..self, players: @players.map(player => player.mirrored()) }
+}
+
+fn Post.mirrored(self) -> Post { Post { ..self, defend: @defend.mirrored() } }
+
+fn Posts.mirrored(self) -> Posts {
+  Posts {
+    fixo: @fixo.mirrored(),
+    left: @left.mirrored(),
+    right: @right.mirrored(),
+    pivot: @pivot.mirrored(),
+  }
+}
+
+test "the defenders favour neither wing, in any position of a match" (
+  home: u64,
+  away: u64,
+  press: Trigger?,
+) {
+  set_time_limit(120s)
+  posts = random_plan(away).posts
+  for play in engine.play(random_plan(home), random_plan(away), home).plays {
+    seen = play.events[0].positions
+    mirror = Positions { attack: seen.attack.mirrored(), defence: seen.defence.mirrored() }
+    for holder in seen.attack.players {
+      expect moves(mirror, holder.mirrored(), posts.mirrored(), press)
+        == moves(seen, holder, posts, press).map(((shirt, to)) => (shirt, to.mirrored()))
+    }
+  }
 }
