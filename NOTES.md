@@ -50,4 +50,5 @@ Matches
 - A player is rotated only if her partner has at least 10 more energy.
 - The first trigger that fits starts a press, and no other fires until that press ends. It ends
   early if the ball changes hands or play stops.
+- The player who closes a lane heads for its middle, or for the receiver if she's next to the ball.
 - The pass that gets the ball to a pattern's starter counts in `lanes`, and not in the pattern.

@@ -39,11 +39,27 @@ pub fn Zone.toward(self, target: Zone, reach: u8) -> Zone {
   }
 }
 
-pub fn Zone.halfway_to(self, other: Zone) -> Zone {
+// Where a defender stands to close a lane: halfway along it, rounding toward the ball.
+pub fn blocking_spot(ball: Zone, target: Zone) -> Zone {
   // She's in the lane, or on the receiver if there's no zone between the two.
-  claim cover(self, other, result) == if @distance(other) >= 2 { :in_lane } else { :on_target }
+  claim cover(ball, target, result)
+    == if ball.distance(target) >= 2 { :in_lane } else { :on_target }
 
-  Zone { file: (@file + other.file) / 2, row: (@row + other.row) / 2 }
+  if ball.distance(target) < 2 { return target }
+  (across, up) = (target.file - ball.file, target.row - ball.row)
+  proof middle_is_in_lane(across, up, across / 2, up / 2)
+  Zone { file: File(ball.file + across / 2), row: Row(ball.row + up / 2) }
+}
+
+// Halfway to (a, b) is alongside the lane, and within half a zone of it.
+proof fn middle_is_in_lane(a: Int, b: Int, x: Int, y: Int) {
+  require a.abs() <= 4, b.abs() <= 7, max(a.abs(), b.abs()) >= 2, x == a / 2, y == b / 2
+
+  claim 0 < a * x + b * y <= a * a + b * b
+      and 4 * (a * y - b * x) * (a * y - b * x) <= a * a + b * b by {
+    cases a
+    cases b
+  }
 }
 
 // How a defender stands to the ball's path.

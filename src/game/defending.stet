@@ -72,7 +72,7 @@ fn back_up_press(
   var free = copy defenders, next = List<(Shirt, Zone)>()
   for receiver in receivers.sorted_by(it => (cut != it.role, it.zone.distance(ball))) {
     is_cut = cut == receiver.role
-    target = if is_cut { ball.halfway_to(receiver.zone) } else { receiver.zone }
+    target = if is_cut { court.blocking_spot(ball, receiver.zone) } else { receiver.zone }
     defender = nearest(free, target) else break
     reach = if is_cut { sprint_reach(defender) } else { 1 }
     next.push((defender.shirt, defender.zone.toward(target, reach)))
