@@ -284,3 +284,12 @@ test "with two players off, the role that's filled first is the one that was emp
   _ = game.resume(stop)
   expect game.attack.roles_on_court() == [:left, :right, :pivot]
 }
+
+test "a press on a team that's a player short still tires all four" {
+  var game = at_second(0)
+  game.attack.squad.send_off(5, 0)
+  game.holder = :fixo
+  game.press = (Trigger { on: :turnover }, 12)
+  game.move_defenders()
+  expect game.defence.energies()[1..5].all(energy => energy < squad.full_energy)
+}
