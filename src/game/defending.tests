@@ -1,6 +1,7 @@
 import ./court { zone }
 import ./positions { Side, fresh }
 import ./engine
+import ./squad { Squad }
 import ./plan { Percent, Post, random_plan }
 
 // Where the defenders go, in order of shirt, when the attacking left has the ball in this zone.
@@ -61,6 +62,25 @@ test "the lane is closed on the right wing, as it is on the left" {
   next =
     moves(positions, holder, plan.house_plan().posts, Trigger { on: :pass_to_left, cut: :pivot })
   expect next.any(((_, at)) => court.cover(zone(ball), zone(pivot), at) == :in_lane)
+}
+
+test "each outfield defender gets one move, however many players either team has" (
+  home: u64,
+  away: u64,
+  press: Trigger?,
+) {
+  (ours, theirs) = (random_plan(home), random_plan(away))
+  var attack = Squad.new(ours.posts), defence = Squad.new(theirs.posts)
+  for post in [ours.posts.left, ours.posts.pivot][..each(0..3)] { attack.send_off(post.starter, 0) }
+  for post in [theirs.posts.fixo, theirs.posts.right][..each(0..3)] {
+    defence.send_off(post.starter, 0)
+  }
+
+  seen = Positions.new(attack, defence, 0)
+  outfield = seen.defence.players.map(player => player.shirt).filter(shirt => shirt != 1)
+  for holder in seen.attack.players {
+    expect moves(seen, holder, theirs.posts, press).map(move => move.0).sorted() == outfield
+  }
 }
 
 fn Zone.mirrored(self) -> Zone { Zone { file: 6 - @file, row: @row } }
