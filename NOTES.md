@@ -36,7 +36,8 @@ Leagues
 
 Matches
 - A match is two halves of 20 minutes, in beats of three seconds. A kick takes a beat. A player
-  covers one zone in a beat, or two in a pattern's run or a press if her energy is 35 or more.
+  covers one zone in a beat. If her energy is 35 or more, she covers two in a pattern's run, or when
+  she's the one in a press who chases the ball or closes the lane.
 - The keeper stays at c1, can cut out passes, and is never tackled. Patterns leave her out.
 - A foul in b8, c8, d8 or c7 is a penalty. Otherwise a team's sixth foul of a half, and each later
   one, is a ten-metre kick. A free kick from row 6 on is shot at goal. The player who was fouled

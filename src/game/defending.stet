@@ -26,7 +26,7 @@ pub fn moves(
   defenders = positions.defence.players.filter(player => player.role != :keeper)
   receivers =
     positions.attack.players.filter(player => player.role != :keeper and player.role != holder.role)
-  first = nearest(defenders, holder.zone) else return []
+  first = nearest(defenders, holder.zone) else panic("a team always has outfield players")
   others = defenders.filter(player => player.shirt != first.shirt)
 
   if press is some(trigger) {
@@ -62,7 +62,7 @@ fn zonal_target(post: Zone, ball: Zone, receivers: [Seen]) -> Zone {
 }
 
 // One player sprints into the lane that the trigger names. The rest leave their posts for the
-// receivers nearest the ball, which opens the court behind them.
+// receivers nearest the ball, which opens the court behind them. One with nobody to mark stays put.
 fn back_up_press(
   defenders: [Seen],
   ball: Zone,
@@ -79,5 +79,5 @@ fn back_up_press(
     free.retain(other => other.shirt != defender.shirt)
   }
 
-  next
+  next + free.map(spare => (spare.shirt, spare.zone))
 }
