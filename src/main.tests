@@ -426,6 +426,17 @@ test "a coach who was removed can't see the league by repeating an old request" 
   })
 }
 
+test "a coach who left can't see the league by repeating an old request" with scenarios {
+  with_server(() => {
+    (ann, bo) = (sign_up("ann"), sign_up("bo"))
+    league = found_league(ann)
+    repeater = bo.with_header("idempotency-key", "0b1f6c52-7a0e-4c11-9d57-3e8a2f64c9b0")
+    expect join_league(repeater, league, "Homa").contains("ann's team")
+    expect bo.delete(team_path(bo, path_of(league))).status() == 204
+    expect not join_league(repeater, league, "Homa").contains("ann's team")
+  })
+}
+
 test "the same fixture in two leagues gets different dice" with scenarios {
   with_server(() => {
     ann = sign_up("ann")
