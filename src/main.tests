@@ -437,6 +437,44 @@ test "a coach who left can't see the league by repeating an old request" with sc
   })
 }
 
+type WayOut = leaves | is_removed | deletes_account
+
+// Each of Bo's writes has its own key, and she repeats them all once she's out of both leagues.
+test "however a coach goes, no repeat of hers shows a league again" with scenarios {
+  way = each(WayOut.all)
+  with_server(() => {
+    (ann, bo) = (sign_up("ann"), sign_up("bo"))
+    anns = found_league(ann)
+    bos = found_league(with_key(bo, 1))
+    expect join_league(with_key(bo, 2), anns, "Homa").status() == 201
+    expect join_league(ann, bos, "Simorgh").status() == 201
+    expect with_key(bo, 3).post("{path_of(bos)}/season", "\{}").status() == 201
+
+    if way == :deletes_account {
+      expect bo.delete("/me").status() == 204
+    } else {
+      expect bo.delete(team_path(bo, path_of(bos))).status() == 204
+      remover = if way == :leaves { bo } else { ann }
+      expect remover.delete(team_path(bo, path_of(anns))).status() == 204
+    }
+
+    outsider = if way == :deletes_account { sign_up("bo") } else { bo }
+    repeats = [
+      found_league(with_key(outsider, 1)),
+      join_league(with_key(outsider, 2), anns, "Homa"),
+      with_key(outsider, 3).post("{path_of(bos)}/season", "\{}"),
+    ]
+
+    for league in [anns, bos] {
+      expect not repeats.any(reply => reply.contains(league.text_at("id")))
+    }
+  })
+}
+
+fn with_key(coach: TestClient, number: Int) -> TestClient {
+  coach.with_header("idempotency-key", "0b1f6c52-7a0e-4c11-9d57-3e8a2f64c9b{number}")
+}
+
 test "the same fixture in two leagues gets different dice" with scenarios {
   with_server(() => {
     ann = sign_up("ann")
