@@ -29,6 +29,8 @@ Leagues
 - A coach who has written no plan plays by the house plan. So does a team whose coach left
   mid-season or deleted her account, from then on, even for a round that's overdue.
 - When a coach leaves before the season, her team goes too, and the invitation is replaced.
+- Once a coach has left a league or been removed, repeating any earlier write of hers under its
+  `idempotency-key` gets 409 `already_done`, and isn't done again.
 - When its last coach leaves, a league is deleted, with its results and replays.
 - From kick-off until the round has been played, changing a plan or leaving gets 409 `mid_round`.
 - After an outage the overdue round is played at once. Later ones are put off by whole weeks if

@@ -99,7 +99,7 @@ fn leave(caller: SignedIn<Text>, request: Request, id: Str, team: Str) -> Respon
     coach = seat.coach_to_remove(tx.user_id, team)
     seat.league.require_between_rounds(tx.now)
     state.remove_coach(id, coach, tx.now)
-    if coach != tx.user_id { tx.withhold_stored_responses(coach) }
+    tx.withhold_stored_responses(coach)
     http.empty(204)
   })
 }

@@ -432,8 +432,10 @@ test "a coach who left can't see the league by repeating an old request" with sc
     league = found_league(ann)
     repeater = bo.with_header("idempotency-key", "0b1f6c52-7a0e-4c11-9d57-3e8a2f64c9b0")
     expect join_league(repeater, league, "Homa").contains("ann's team")
-    expect bo.delete(team_path(bo, path_of(league))).status() == 204
+    team = team_path(bo, path_of(league))
+    for _ in 0..2 { expect with_key(bo, 1).delete(team).status() == 204 }
     expect not join_league(repeater, league, "Homa").contains("ann's team")
+    expect join_league(repeater, league, "Homa").text_at("error") == "already_done"
   })
 }
 
