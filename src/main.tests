@@ -126,6 +126,22 @@ test "a practice goes by the two plans and the seed that are sent" with scenario
   })
 }
 
+// two_worlds can't try these routes, since varying a whole plan is too much for it.
+test "a practice needs an account, and is the same whoever asks and whatever is saved"
+    with scenarios {
+  route = each("/practice/replay", "/practice/commentary")
+  with_server(() => {
+    (ann, bo, path) = start_derby()
+    body = "\{\"plan\":{plan_for("left shoots")}}"
+    before = bo.post(route, body)
+    expect before.status() == 200 and anonymous().post(route, body).status() == 401
+
+    expect ann.put("{path}/plan", plan_for(one_two)).status() == 204
+    wait(2m)
+    for coach in [ann, bo, sign_up("cy")] { expect coach.post(route, body).body == before.body }
+  })
+}
+
 // This runs in two worlds, and Ann writes her plan in only one. Then a rival and a guest try every
 // route, and the test fails if they're sent anything different.
 test "a rival can't tell anything about a plan that hasn't been played" with scenarios {
