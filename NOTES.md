@@ -7,6 +7,9 @@ SPEC.md is a short brief, so these are decided for now, and the owner may want t
 - **When has a pattern been played?** When every step was carried out, even if the last pass was
   cut out or the shot missed. One that broke off earlier is reported apart, as far as it got.
 - **Who may watch and scout?** Only the league's own coaches, who get in by an invitation code.
+- **Does a deleted account's plan still play a round that has kicked off?** No: the plan goes at
+  once, so a round that's overdue after an outage is played by the house plan. The alternative is
+  to keep her plan until that round has been played.
 
 ## Rules that must always hold
 1. Each pass is judged from where the defenders really stand at that moment.
@@ -15,7 +18,7 @@ SPEC.md is a short brief, so these are decided for now, and the owner may want t
 3. A scouting report has only patterns that were really played, with exact counts of how often.
 4. Nobody else can read or change my plan. Rivals see only what my team did on court.
 5. Each fixture is played once, with the plans as they stood at kick-off, and its result never
-   changes.
+   changes. The one exception is a plan whose coach has since deleted her account.
 6. Nobody outside my league can see anything of it.
 
 ## Other rules

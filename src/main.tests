@@ -377,6 +377,22 @@ test "while a round is overdue, nobody changes her plan or leaves" with scenario
   })
 }
 
+// This is the one way to change a team's plan after kick-off. NOTES.md asks the owner about it.
+test "a coach who deletes her account while a round is overdue takes her plan with her"
+    with scenarios {
+  with_server(() => {
+    (ann, bo, path) = start_derby()
+    expect ann.put("{path}/plan", plan_for(one_two)).status() == 204
+    set_disk_fault(:full)
+    wait(5m)
+    set_disk_fault(:ok)
+    expect matches_played(bo, path) == 0 and ann.delete("/me").status() == 204
+
+    wait(5m)
+    referee.audit(replay_of(bo, path, 1), house_plan(), house_plan())
+  })
+}
+
 test "plans that are sent around kick-off count just if they were saved before it" with scenarios {
   set_time_limit(5m)
   with_server(() => {

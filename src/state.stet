@@ -150,7 +150,7 @@ pub State is saved_state.Stored {
     proved require kept_results_are_real
 
     // With "no plan is written after kick-off", the next two say that a fixture is played by the
-    // plans as they stood at its kick-off.
+    // plans as they stood at its kick-off, unless one has been deleted since.
     played_in_turn = fixtures.all_changes(before.fixtures, ((league_id, _), was, new) => {
       fixture = new else return before.is_abandoned(league_id)
       result = fixture.result else return was is none
