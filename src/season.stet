@@ -48,6 +48,13 @@ pub fn tend(edit state: State, edit tx: Tx, id: Str) {
 // Plays a league's next round. It's one change, so the results, the replays and the date of the
 // round after it are saved together or not at all.
 fn play_round(edit state: State, edit tx: Tx, id: Str, take league: League, round: Round) {
+  // The coaches have a week between rounds, and at least a day to scout this one.
+  claim if succeeds and state.leagues.row(id) is some(saved) and saved.phase is :playing(next) {
+    next.number == round.number + 1
+      and next.kick_off >= round.kick_off + 168h
+      and next.kick_off >= tx.now + 24h
+  }
+
   if tx.now < round.kick_off { panic("a round isn't due before its kick-off") }
   fixtures = state.fixtures.all().under(id).to_list()
   for done, (key, fixture) in fixtures {
