@@ -11,10 +11,6 @@ import ./tackling { Card }
 
 pub type End = home | away
 
-pub fn End.other(self) -> End {
-  if self == :home { :away } else { :home }
-}
-
 pub data Move { by: Role, from: Zone, to: Zone }
 pub data Press { on: Cue }
 pub data Tackle { shirt: Shirt }
