@@ -6,10 +6,18 @@ SPEC.md is a short brief, so these are decided for now, and the owner may want t
   still being served.
 - **When has a pattern been played?** When every step was carried out, even if the last pass was
   cut out or the shot missed. One that broke off earlier is reported apart, as far as it got.
+  That goes by the pattern that was drawn, even if those steps are all of a shorter one. So it
+  tells rivals that more was planned, though not what. The alternative is to report only the steps.
 - **Who may watch and scout?** Only the league's own coaches, who get in by an invitation code.
 - **Does a deleted account's plan still play a round that has kicked off?** No: the plan goes at
   once, so a round that's overdue after an outage is played by the house plan. The alternative is
   to keep her plan until that round has been played.
+- **May a team just keep the ball?** Yes. One that only shields it at c1 is never challenged unless
+  its rival defends high, and most of its matches with the house end 0-0. The alternative is a time
+  limit on holding the ball, or a defender who always goes to it in the end.
+- **May names be invisible, or look alike?** Yes. A team can be named with just a zero-width
+  character, "House Five" with one added, or a rival's name with the Arabic yeh for the Persian.
+  The alternative is to refuse those in new names.
 
 ## Rules that must always hold
 1. Each pass is judged from where the defenders really stand at that moment.
