@@ -56,10 +56,7 @@ proof fn middle_is_in_lane(a: Int, b: Int, x: Int, y: Int) {
   require a.abs() <= 4, b.abs() <= 7, max(a.abs(), b.abs()) >= 2, x == a / 2, y == b / 2
 
   claim 0 < a * x + b * y <= a * a + b * b
-      and 4 * (a * y - b * x) * (a * y - b * x) <= a * a + b * b by {
-    cases a
-    cases b
-  }
+    and 4 * (a * y - b * x) * (a * y - b * x) <= a * a + b * b
 }
 
 // How a defender stands to the ball's path.
