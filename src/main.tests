@@ -424,6 +424,28 @@ test "plans that are sent around kick-off count just if they were saved before i
   })
 }
 
+// Ann asks for a season that starts at this time, and sends a plan this long after the kick-off
+// that it announces. Returns whether the first match was played by that plan.
+fn is_played_if_sent(first_kick_off: Moment, after: Duration) -> Bool {
+  ann = sign_up("ann")
+  path = path_of(found_league(ann))
+  season = ann.post("{path}/season", json.object().put("first_kick_off", first_kick_off).finish())
+  kick_off = time.parse(season.text_at("next_round.kick_off")) else panic("it's a time")
+
+  // `wait` alone can end a little early.
+  wait(kick_off + after - 2ms - Clock.now())
+  while Clock.now() < kick_off + after { _ = tasks.sleep(10us) }
+  _ = ann.put("{path}/plan", plan_for(one_two))
+  wait(1m)
+  ann.get("{team_path(ann, path)}/scouting").contains("fixo runs to d6")
+}
+
+const ten_o_clock = Moment.from_seconds(1_803_895_200)  // on the day that a scene starts
+
+test "a plan that's sent just after kick-off, in the same millisecond, is too late" with scenarios {
+  with_server(() => { expect not is_played_if_sent(ten_o_clock + 1us, after: 1us) })
+}
+
 fn team_path(coach: TestClient, path: Str) -> Text {
   "{path}/teams/{coach.get(path).text_at("my_team")}"
 }
