@@ -446,6 +446,17 @@ test "a plan that's sent just after kick-off, in the same millisecond, is too la
   with_server(() => { expect not is_played_if_sent(ten_o_clock + 1us, after: 1us) })
 }
 
+type Micros = Int where 0 <= it < 1_000_000
+
+test "whatever time is asked for, plans close at the kick-off that's announced" (fraction: Micros)
+    with scenarios {
+  set_time_limit(5m)
+  after = each(-1s, 0s)
+  with_server(() => {
+    expect is_played_if_sent(ten_o_clock + 1us * fraction, after) == (after < 0s)
+  })
+}
+
 fn team_path(coach: TestClient, path: Str) -> Text {
   "{path}/teams/{coach.get(path).text_at("my_team")}"
 }
