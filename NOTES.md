@@ -34,7 +34,8 @@ Leagues
 - A league has up to 12 teams, a coach has one team in it, and she can be in up to 10 leagues.
 - Team names in a league differ by more than case. "House Five" is kept for the house.
 - The organiser is the coach who has been in the league longest.
-- A league is one season, and nobody joins once it has started. The first kick-off is within a year.
+- A league is one season, and nobody joins once it has started. The first kick-off is within a year,
+  and is rounded down to the millisecond.
 - Every team plays every other at home and away. The house makes up an odd number of teams.
 - A win is three points and a draw one. Ties go by goal difference, goals, and then joining order.
 - A coach who has written no plan plays by the house plan. So does a team whose coach left

@@ -33,7 +33,10 @@ fn start(caller: SignedIn<Text>, request: Request, id: Str, new: NewSeason) -> R
   database.write(request, caller, (state, tx) => {
     seat = access.seat(state, tx.user_id, id)
     seat.require_organiser()
-    kick_off = new.first_kick_off else tx.now + schedule.week
+
+    // Plans close when `tx.now` reaches the kick-off, and that counts whole milliseconds.
+    asked = new.first_kick_off else tx.now + schedule.week
+    kick_off = Moment.from_ms(asked.ms())
     error.check(
       tx.now <= kick_off <= tx.now + longest_wait,
       "The first kick-off has to be within the coming year.",
