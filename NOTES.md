@@ -2,16 +2,6 @@
 
 ## Open questions
 SPEC.md is a short brief, so these are decided for now, and the owner may want them otherwise.
-- **How many players is a team allowed?** As in futsal: five, less one for each sending-off that's
-  still being served.
-- **When has a pattern been played?** When every step was carried out, even if the last pass was
-  cut out or the shot missed. One that broke off earlier is reported apart, as far as it got.
-  That goes by the pattern that was drawn, even if those steps are all of a shorter one. So it
-  tells rivals that more was planned, though not what. The alternative is to report only the steps.
-- **Who may watch and scout?** Only the league's own coaches, who get in by an invitation code.
-- **Does a deleted account's plan still play a round that has kicked off?** No: the plan goes at
-  once, so a round that's overdue after an outage is played by the house plan. The alternative is
-  to keep her plan until that round has been played.
 - **May a team just keep the ball?** Yes. One that only shields it at c1 is never challenged unless
   its rival defends high, and most of its matches with the house end 0-0. The alternative is a time
   limit on holding the ball, or a defender who always goes to it in the end.
@@ -33,13 +23,16 @@ SPEC.md is a short brief, so these are decided for now, and the owner may want t
 Leagues
 - A league has up to 12 teams, a coach has one team in it, and she can be in up to 10 leagues.
 - Team names in a league differ by more than case. "House Five" is kept for the house.
+- Only a league's own coaches may watch its matches and scout its teams. They get in by an
+  invitation code.
 - The organiser is the coach who has been in the league longest.
 - A league is one season, and nobody joins once it has started. The first kick-off is within a year,
   and is rounded down to the millisecond.
 - Every team plays every other at home and away. The house makes up an odd number of teams.
 - A win is three points and a draw one. Ties go by goal difference, goals, and then joining order.
 - A coach who has written no plan plays by the house plan. So does a team whose coach left
-  mid-season or deleted her account, from then on, even for a round that's overdue.
+  mid-season or deleted her account, from then on. A deleted account's plan goes at once, so it
+  doesn't play even a round that has kicked off and is overdue.
 - When a coach leaves before the season, her team goes too, and the invitation is replaced.
 - Once a coach has left a league or been removed, repeating any earlier write of hers under its
   `idempotency-key` gets 409 `already_done`, and isn't done again.
@@ -56,6 +49,7 @@ Matches
 - A foul in b8, c8, d8 or c7 is a penalty. Otherwise a team's sixth foul of a half, and each later
   one, is a ten-metre kick. A free kick from row 6 on is shot at goal. The player who was fouled
   takes it, or her substitute does.
+- A team is allowed five players, less one for each sending-off that's still being served.
 - A red card or a second yellow leaves that role empty for two minutes, or until the team concedes
   while it's outnumbered. A goal ends only the oldest penalty. Someone from the bench then comes on
   at once, even if the ball is in play. Cards don't carry over to the next match.
@@ -66,4 +60,8 @@ Matches
 - The first trigger that fits starts a press, and no other fires until that press ends. It ends
   early if the ball changes hands or play stops.
 - The player who closes a lane heads for its middle, or for the receiver if she's next to the ball.
+- A pattern has been played when every step was carried out, even if the last pass was cut out or
+  the shot missed. One that stopped earlier is reported in `broken_off`, as far as it got. That goes
+  by the pattern that was drawn, even if those steps are all of a shorter one. So rivals can tell
+  that more was planned, though not what.
 - The pass that gets the ball to a pattern's starter counts in `lanes`, and not in the pattern.

@@ -377,7 +377,7 @@ test "while a round is overdue, nobody changes her plan or leaves" with scenario
   })
 }
 
-// This is the one way to change a team's plan after kick-off. NOTES.md asks the owner about it.
+// This is the one way to change a team's plan after kick-off.
 test "a coach who deletes her account while a round is overdue takes her plan with her"
     with scenarios {
   with_server(() => {
