@@ -2,6 +2,7 @@ import ./court { zone }
 import ./pattern { steps }
 import ./plan { Post, Posts, Tackling, house_plan, random_plan }
 import ./referee
+import ./scouting { Film }
 
 fn events_of(played: Replay) -> List<Event> { played.plays.flat_map(stretch => stretch.events) }
 
@@ -73,6 +74,78 @@ test "a match full of red cards keeps the laws, down to three players" {
   }
 
   expect fewest == 3
+}
+
+// Sitting on the ball
+
+// The house plan, but with just this pattern.
+fn playing_only(script: Str) -> Plan {
+  Plan { ..house_plan(), patterns: [Pattern { steps: pattern.Steps(steps(script)) }] }
+}
+
+fn shielding_at_c1() -> Plan {
+  var shielding = playing_only("fixo carries to c1")
+  shielding.posts.fixo.attack = zone("c1")
+  shielding
+}
+
+// What `count` adds up to over the matches with seeds 0 to 199.
+fn total_of(home: Plan, away: Plan, count: fn(Replay) -> Int) -> Int {
+  var total = 0
+  for seed in 0..200 { total += count(play(home, away, u64(seed))) }
+  total
+}
+
+fn goalless_draws(home: Plan, away: Plan) -> Int {
+  total_of(home, away, played => if played.goals(:home) + played.goals(:away) == 0 { 1 } else { 0 })
+}
+
+fn events_in_attack(played: Replay, end: End) -> List<Event> {
+  played.plays.filter(stretch => stretch.attacking == end).flat_map(stretch => stretch.events)
+}
+
+test "a team that shields the ball at c1 doesn't keep the house from playing" {
+  set_time_limit(120s)
+  expect goalless_draws(shielding_at_c1(), house_plan()) < 40
+  shots = total_of(shielding_at_c1(), house_plan(), played => {
+    events_in_attack(played, :away).count(event => event.action is :shot(_))
+  })
+
+  expect shots >= 15 * 200
+}
+
+test "nor does one that passes between b1 and c1" {
+  set_time_limit(120s)
+  var passing_about = playing_only("left passes to right, right passes to left")
+  passing_about.posts.left.attack = zone("b1")
+  passing_about.posts.right.attack = zone("c1")
+  expect goalless_draws(passing_about, house_plan()) < 40
+}
+
+fn is_tackle_on_fixo_at_c1(event: Event) -> Bool {
+  :tackle(tackle) = event.action else return false
+  event.positions.attack.in_role(:fixo)?.zone == zone("c1")
+    and event.positions.defence.players.any(
+      it => it.shirt == tackle.shirt and it.zone == zone("c1")
+    )
+}
+
+test "a team that never presses still wins the ball at c1, and isn't shown pressing" {
+  set_time_limit(120s)
+  matches = total_of(shielding_at_c1(), Plan { ..house_plan(), press: [] }, played => {
+    defended = events_in_attack(played, :home)
+    expect not defended.any(event => event.action is :press(_))
+    expect scouting.presses([Film { end: :away, replay: played }]).is_empty()
+    if defended.any(is_tackle_on_fixo_at_c1) { 1 } else { 0 }
+  })
+
+  expect matches > 100
+}
+
+test "the house scores three to five goals a match against itself" {
+  set_time_limit(120s)
+  end = each(End.all)
+  expect 3 * 200 <= total_of(house_plan(), house_plan(), played => played.goals(end)) <= 5 * 200
 }
 
 // Scenes
