@@ -148,6 +148,24 @@ test "the house scores three to five goals a match against itself" {
   expect 3 * 200 <= total_of(house_plan(), house_plan(), played => played.goals(end)) <= 5 * 200
 }
 
+// Random plans mostly end in a shot, so these teams only keep the ball, from random posts.
+test "a team that keeps the ball is chased, wherever it stands and whoever it plays" (
+  home: u64,
+  away: u64,
+  spot: Zone,
+) {
+  set_time_limit(120s)
+  script = each(
+    "fixo carries to {spot}",
+    "left passes to right, right passes to left",
+    "fixo passes to pivot, fixo runs to {spot}, pivot passes to fixo",
+  )
+
+  (ours, theirs) =
+    (Plan { ..playing_only(script), posts: random_plan(home).posts }, random_plan(away))
+  referee.audit(play(ours, theirs, home), ours, theirs)
+}
+
 // Scenes
 
 // The house attacks, with its keeper on the ball, and everyone is in her defending zone.

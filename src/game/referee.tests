@@ -38,6 +38,7 @@ pub fn audit(played: Replay, home: Plan, away: Plan) {
     audit_ball(half)
     audit_set_pieces(half)
     audit_presses(half, home, away)
+    audit_long_spells(half)
   }
 }
 
@@ -388,4 +389,56 @@ fn audit_presses(half: [Entry], home: Plan, away: Plan) {
   }
 
   expect owed is none
+}
+
+// Long spells on the ball
+
+// A pass, a dribble or a shot. The ball was at `start` when it began, is at `shown` in the event's
+// positions, and is at `end` when the defenders next move.
+data Touch { event: Event, start: Zone, shown: Zone, end: Zone }
+
+fn touch_in(event: Event) -> Touch? {
+  attack = event.positions.attack
+  (start, shown, end) = match event.action {
+    :pass(pass) => (zone_of(attack, pass.from), zone_of(attack, pass.from), zone_of(attack, pass.to))
+    :carry(move) => (move.from, move.to, move.to)
+    :shot(shot) => (zone_of(attack, shot.by), zone_of(attack, shot.by), zone("c8"))
+    else => return none
+  }
+
+  Touch { event, start, shown, end }
+}
+
+fn zones_between(a: Zone, b: Zone) -> Int { max((a.file - b.file).abs(), (a.row - b.row).abs()) }
+
+// How far the nearest outfield defender is from this zone.
+fn gap_to(ball: Zone, event: Event) -> Int {
+  outfield = event.positions.defence.players.filter(defender => defender.shirt != 1)
+  outfield.map(defender => zones_between(defender.zone, ball)).min() else panic("nobody's on court")
+}
+
+// Once a team has had the ball for 30 seconds, the defence gains a zone on it in every beat, less
+// however far it's carried, until someone is on it.
+fn audit_long_spells(half: [Entry]) {
+  var got_ball_at = (half.first() else return).event.second / 1200 * 1200, previous: Touch? = none
+  for Entry { event, .. } in half {
+    if touch_in(event) is some(touch) {
+      if previous is some(earlier) and earlier.event.second >= got_ball_at + 30 {
+        beats = (event.second - earlier.event.second) / 3
+        dribbled = zones_between(touch.start, touch.shown)
+        carried = zones_between(earlier.end, touch.start) + dribbled
+
+        // A dribble is shown before the defenders have answered its last step.
+        expect gap_to(touch.shown, event)
+          <= max(gap_to(earlier.end, earlier.event) + carried - beats, min(dribbled, 1))
+      }
+
+      previous = touch
+    }
+
+    if stops_play(event) or loses_ball(event) { previous = none }
+    if loses_ball(event) {
+      got_ball_at = event.second + if event.action is :tackle(_) { 0 } else { 3 }
+    }
+  }
 }
