@@ -2,9 +2,6 @@
 
 ## Open questions
 SPEC.md is a short brief, so these are decided for now, and the owner may want them otherwise.
-- **May a team just keep the ball?** Yes. One that only shields it at c1 is never challenged unless
-  its rival defends high, and most of its matches with the house end 0-0. The alternative is a time
-  limit on holding the ball, or a defender who always goes to it in the end.
 - **May names be invisible, or look alike?** Yes. A team can be named with just a zero-width
   character, "House Five" with one added, or a rival's name with the Arabic yeh for the Persian.
   The alternative is to refuse those in new names.
@@ -18,6 +15,8 @@ SPEC.md is a short brief, so these are decided for now, and the owner may want t
 5. Each fixture is played once, with the plans as they stood at kick-off, and its result never
    changes. The one exception is a plan whose coach has since deleted her account.
 6. Nobody outside my league can see anything of it.
+7. A team that has had the ball for 30 seconds is never left alone with it: a defender is on the
+   ball, or is heading for it.
 
 ## Other rules
 Leagues
@@ -60,6 +59,12 @@ Matches
 - The first trigger that fits starts a press, and no other fires until that press ends. It ends
   early if the ball changes hands or play stops.
 - The player who closes a lane heads for its middle, or for the receiver if she's next to the ball.
+- The 30 seconds on the ball count from when a team gets it, in play or at a restart, and from the
+  start of each half. Passing, starting another pattern and being fouled don't restart them.
+- The defender who goes to the ball then is whoever is nearest in that beat, or the lowest shirt of
+  those who are equally near. It isn't a press: it has no extra effort or better tackling, and
+  replays and scouting don't count it. While a press is on, the defenders move as the press says.
+- There's no time limit on the ball, so a long pattern may still be finished.
 - A pattern has been played when every step was carried out, even if the last pass was cut out or
   the shot missed. One that stopped earlier is reported in `broken_off`, as far as it got. That goes
   by the pattern that was drawn, even if those steps are all of a shorter one. So rivals can tell

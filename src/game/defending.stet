@@ -16,12 +16,14 @@ pub fn sprint_reach(player: Seen) -> u8 {
   if player.energy >= sprint_energy { 2 } else { 1 }
 }
 
-// Each outfield defender's next zone. `press` is the trigger that they're acting on, if any.
+// Each outfield defender's next zone. `press` is the trigger that they're acting on, if any. In a
+// long spell, the attackers have had the ball for so long that someone goes to it wherever it is.
 pub fn moves(
   positions: Positions,
   holder: Seen,
   posts: Posts,
   press: Trigger?,
+  is_long_spell: Bool,
 ) -> List<(Shirt, Zone)> {
   defenders = positions.defence.players.filter(player => player.role != :keeper)
   receivers =
@@ -37,7 +39,7 @@ pub fn moves(
   defenders.map(defender => {
     post = post_zone(posts, defender.role)
     goes_to_ball = defender.shirt == first.shirt
-      and (holder.zone.row >= danger_row or holder.zone.distance(post) <= 1)
+      and (is_long_spell or holder.zone.row >= danger_row or holder.zone.distance(post) <= 1)
 
     target = if goes_to_ball { holder.zone } else { zonal_target(post, holder.zone, receivers) }
     (defender.shirt, defender.zone.toward(target, 1))

@@ -6,7 +6,12 @@ import ./plan { Percent, Post, random_plan }
 
 // Where the defenders go, in order of shirt, when the attacking left has the ball in this zone.
 // Their posts are c7, d6, b6 and c4.
-fn next_zones(ball: Str, press: Trigger?, energy: Percent = 100) -> Text {
+fn next_zones(
+  ball: Str,
+  press: Trigger?,
+  energy: Percent = 100,
+  is_long_spell: Bool = false,
+) -> Text {
   holder = fresh(3, :left, ball)
   attackers = [fresh(2, :fixo, "c2"), holder, fresh(4, :right, "e3"), fresh(5, :pivot, "c6")]
   defenders = [
@@ -22,7 +27,7 @@ fn next_zones(ball: Str, press: Trigger?, energy: Percent = 100) -> Text {
     defence: Side { allowed: 5, players: defenders.map(player => Seen { ..player, energy }) },
   }
 
-  next = moves(positions, holder, plan.house_plan().posts, press)
+  next = moves(positions, holder, plan.house_plan().posts, press, is_long_spell)
   next.sorted_by(move => move.0).map(move => "{move.1}").join(" ")
 }
 
@@ -32,6 +37,15 @@ test "without a press they mark near their posts, and leave a harmless ball alon
 
 test "the nearest goes to a ball that's near the goal, and the others drop back" {
   expect next_zones("a7", none) == "c6 c6 a7 c5"
+}
+
+test "in a long spell the nearest goes one zone toward even a harmless ball, and nobody else does" {
+  expect next_zones("a2", none, is_long_spell: true) == "c6 c6 c6 b3"
+}
+
+test "a long spell makes no difference to a press" (press: Trigger, ball: Zone, energy: Percent) {
+  expect next_zones("{ball}", press, energy, is_long_spell: true)
+    == next_zones("{ball}", press, energy)
 }
 
 test "in a press the nearest sprints to the ball, unless she's exhausted" {
@@ -59,8 +73,8 @@ test "the lane is closed on the right wing, as it is on the left" {
     defence: Side { allowed: 3, players: defenders },
   }
 
-  next =
-    moves(positions, holder, plan.house_plan().posts, Trigger { on: :pass_to_left, cut: :pivot })
+  press = Trigger { on: :pass_to_left, cut: :pivot }
+  next = moves(positions, holder, plan.house_plan().posts, press, is_long_spell: false)
   expect next.any(((_, at)) => court.cover(zone(ball), zone(pivot), at) == :in_lane)
 }
 
@@ -68,6 +82,7 @@ test "each outfield defender gets one move, however many players either team has
   home: u64,
   away: u64,
   press: Trigger?,
+  is_long_spell: Bool,
 ) {
   (ours, theirs) = (random_plan(home), random_plan(away))
   var attack = Squad.new(ours.posts), defence = Squad.new(theirs.posts)
@@ -79,7 +94,8 @@ test "each outfield defender gets one move, however many players either team has
   seen = Positions.new(attack, defence, 0)
   outfield = seen.defence.players.map(player => player.shirt).filter(shirt => shirt != 1)
   for holder in seen.attack.players {
-    expect moves(seen, holder, theirs.posts, press).map(move => move.0).sorted() == outfield
+    expect moves(seen, holder, theirs.posts, press, is_long_spell).map(move => move.0).sorted()
+      == outfield
   }
 }
 
@@ -105,6 +121,7 @@ test "the defenders favour neither wing, in any position of a match" (
   home: u64,
   away: u64,
   press: Trigger?,
+  is_long_spell: Bool,
 ) {
   set_time_limit(120s)
   posts = random_plan(away).posts
@@ -112,8 +129,9 @@ test "the defenders favour neither wing, in any position of a match" (
     seen = play.events[0].positions
     mirror = Positions { attack: seen.attack.mirrored(), defence: seen.defence.mirrored() }
     for holder in seen.attack.players {
-      expect moves(mirror, holder.mirrored(), posts.mirrored(), press)
-        == moves(seen, holder, posts, press).map(((shirt, to)) => (shirt, to.mirrored()))
+      expect moves(mirror, holder.mirrored(), posts.mirrored(), press, is_long_spell)
+        == moves(seen, holder, posts, press, is_long_spell)
+          .map(((shirt, to)) => (shirt, to.mirrored()))
     }
   }
 }

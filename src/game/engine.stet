@@ -15,7 +15,8 @@ import ./tackling
 const beat_seconds = 3
 const half_seconds = 1200
 const press_seconds = 12
-const press_effort = 60  // for each defender, in each beat of a press
+const press_effort = 60        // for each defender, in each beat of a press
+const long_spell_seconds = 30  // After this long with one team, a defender goes to the ball.
 const half_time_rest = 2500
 
 // A team this small stops tackling, so that no card can leave it with too few to play on.
@@ -44,6 +45,7 @@ type Match {
   recorder: Recorder,
   holder: Role = :keeper,         // the attacker who has the ball
   press: (Trigger, Int)? = none,  // what the defence is acting on, and until when
+  got_ball_at: MatchTime = 0,     // when the attackers' spell on the ball began
   clock: MatchTime = 0,
   half_ends: MatchTime = 0,
 }
@@ -96,6 +98,7 @@ fn Match.play_half(edit self) {
   claim never uses Squad.new  // A fresh squad would forget who was sent off.
 
   @half_ends = @clock + half_seconds
+  @got_ball_at = @clock
   var start = @kick_off()
   loop {
     invariant @is_on_time()
@@ -338,7 +341,14 @@ fn Match.active_press(self) -> Trigger? {
 fn Match.move_defenders(edit self) {
   claim @defence.squad.penalties == old @defence.squad.penalties
 
-  moves = defending.moves(@positions(), @attacker(@holder), @defence.plan.posts, @active_press())
+  is_long_spell = @clock - @got_ball_at >= long_spell_seconds
+  moves = defending.moves(
+    @positions(),
+    @attacker(@holder),
+    @defence.plan.posts,
+    @active_press(),
+    is_long_spell,
+  )
   for (shirt, zone) in moves {
     @defence.squad.move(shirt, zone.flipped())
     if @active_press() is not none { @defence.squad.tire(shirt, press_effort) }
@@ -489,6 +499,7 @@ fn Match.change_possession(edit self) {
   swap(edit @attack, edit @defence)
   @holder = :keeper
   @press = none
+  @got_ball_at = @clock
 }
 
 fn Match.turn_over(edit self, winner: Shirt) -> Start {

@@ -296,13 +296,13 @@ test "half time rests both teams, and wipes out their fouls" {
   }
 }
 
-test "a challenge and its card go by the defenders' own tackling, and by their press" {
+test "a challenge and its card go by the defenders' own tackling and their press, in any spell" {
   style: Tackling = each(:careful, :hard)
   is_pressing = each(false, true)
-  var start = at_second(0, rival(style))
+  var start = at_second(each(0, 60), rival(style))
   start.holder = :pivot
   start.defence.squad.walk(6, zone("c4"))
-  if is_pressing { start.press = (Trigger { on: :turnover }, 12) }
+  if is_pressing { start.press = (Trigger { on: :turnover }, start.clock + 12) }
   defender = start.positions().defence.in_role(:fixo) else panic("she's on court")
 
   for seed in 0..1000 {
@@ -383,4 +383,52 @@ test "a press on a team that's a player short still tires all four" {
   game.press = (Trigger { on: :turnover }, 12)
   game.move_defenders()
   expect game.defence.energies()[1..5].all(energy => energy < squad.full_energy)
+}
+
+// The fixo has had the ball at c1 since second 0. The nearest defender is their pivot, whose post
+// is c4, and who marks our left at b3.
+fn shielding_at_second(clock: MatchTime) -> Match {
+  var game = at_second(clock)
+  game.holder = :fixo
+  game.attack.squad.walk(2, zone("c1"))
+  game.attack.squad.walk(5, zone("c7"))
+  game
+}
+
+test "the nearest defender sets off at 30 seconds and no sooner, and covers one zone a beat" {
+  var game = shielding_at_second(24), path = List<Text>()
+  for _ in 0..6 {
+    game.move_defenders()
+    game.advance_clock()
+    path.push("{game.positions().defence.in_role(:pivot)?.zone else panic("she's on court")}")
+  }
+
+  expect path == ["b3", "b3", "c2", "c1", "c1", "c1"]
+}
+
+test "going to the ball in a long spell isn't a press, so it costs only the step" {
+  var game = shielding_at_second(30)
+  expected = game.defence.squad.player(5).energy - 25 * (170 - squad.ratings(5).stamina) / 100
+  game.move_defenders()
+  expect game.defence.squad.player(5).energy == expected
+  expect game.press is none and game.recorder.events.is_empty()
+}
+
+test "a spell starts whenever the ball changes hands, and goes on through a foul" {
+  stop: Stop = each(:goal, :wide, :out(zone("a4")), :lost(1), :lost(2), :foul(:free_kick))
+  var game = shielding_at_second(600)
+  _ = game.resume(stop)
+  expect game.got_ball_at == if stop is :foul(_) { 0 } else { 600 }
+}
+
+test "a spell starts afresh in the second half, even for the team that had the ball" {
+  var start = at_second(1200)
+  start.attack.plan = shielding_at_c1()
+  halves = [0, 1200].map(got_ball_at => {
+    var game = Match { ..start, got_ball_at: MatchTime(got_ball_at) }
+    game.play_half()
+    game.recorder.plays
+  })
+
+  expect halves[0] == halves[1]
 }

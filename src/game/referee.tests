@@ -400,7 +400,8 @@ data Touch { event: Event, start: Zone, shown: Zone, end: Zone }
 fn touch_in(event: Event) -> Touch? {
   attack = event.positions.attack
   (start, shown, end) = match event.action {
-    :pass(pass) => (zone_of(attack, pass.from), zone_of(attack, pass.from), zone_of(attack, pass.to))
+    :pass(pass) =>
+      (zone_of(attack, pass.from), zone_of(attack, pass.from), zone_of(attack, pass.to))
     :carry(move) => (move.from, move.to, move.to)
     :shot(shot) => (zone_of(attack, shot.by), zone_of(attack, shot.by), zone("c8"))
     else => return none
