@@ -4,6 +4,7 @@ import tasks
 import time
 import server/access_test { Customer }
 import server/request_search
+import server/rules
 import server/scenarios {
   Reply, TestClient, anonymous, as_user, day, kill, set_disk_fault, start, wait,
 }
@@ -13,6 +14,7 @@ import ./game/plan { Plan, house_plan, random_plan }
 import ./game/referee
 import ./game/replay { End, Replay }
 import ./game/scouting { Film, Habit, Lane, Pressing }
+import ./league { Name }
 
 fn with_server(scenario: fn()) { scenarios.run(main, scenario) }
 
@@ -26,8 +28,11 @@ fn log_in(name: Str) -> TestClient {
 }
 
 fn found_league(coach: TestClient) -> Reply {
-  body = json.object().put("name", "{coach.name}'s league").put("team", "{coach.name}'s team")
-  coach.post("/leagues", body.finish())
+  found_named(coach, "{coach.name}'s league", "{coach.name}'s team")
+}
+
+fn found_named(coach: TestClient, name: Str, team: Str) -> Reply {
+  coach.post("/leagues", json.object().put("name", name).put("team", team).finish())
 }
 
 fn join_league(coach: TestClient, league: Reply, name: Str) -> Reply {
@@ -71,6 +76,100 @@ test "a league is seen only by those who joined it with its invitation" with sce
     expect join_league(bo, league, "Homa").text_at("error") == "already_joined"
     expect ann.get(path_of(league)).text_at("teams.1.name") == "سیمرغ"
     expect bo.get("/leagues").text_at("leagues.0.id") == league.text_at("id")
+  })
+}
+
+// The escapes are the Arabic yeh, the tatweel, the Arabic kaf and the Arabic five.
+test "a name that passes for a rival's, or for the house's, is taken" with scenarios {
+  with_server(() => {
+    league = found_named(sign_up("ann"), "Winter break", "سیمرغ")
+    for i, name in ["کاوه", "شیر زنان", "تیم ۵"] {
+      expect join_league(sign_up("coach{i}"), league, name).status() == 201
+    }
+
+    wait(1h)  // Sign-ups from one address are paced.
+    bo = sign_up("bo")
+    look_alikes = ["س\u{64a}مرغ", "سی\u{640}مرغ", "\u{643}اوه", "شیرزنان", "تیم \u{665}"]
+    refusals = look_alikes.map(name => join_league(bo, league, name))
+      + ["HouseFive", "House Five\u{200c}"].map(team => found_named(bo, "Spring", team))
+
+    for refused in refusals {
+      expect refused.status() == 409 and refused.text_at("error") == "name_taken"
+    }
+
+    expect join_league(bo, league, "تیم ۶").status() == 201
+  })
+}
+
+test "a new name needs a letter or a digit that can be seen" with scenarios {
+  with_server(() => {
+    (ann, bo) = (sign_up("ann"), sign_up("bo"))
+    league = found_league(bo)
+    for blank in ["\u{200c}", "\u{200b}", "\u{3164}", "\u{2800}", "\u{640}", "⚽"] {
+      refusals = [
+        (found_named(ann, "Winter break", blank), "team"),
+        (found_named(ann, blank, "Simorgh"), "name"),
+        (join_league(ann, league, blank), "name"),
+      ]
+
+      for (refused, field) in refusals {
+        expect refused.status() == 400 and refused.text_at("field") == field
+      }
+    }
+
+    expect ann.get("/leagues").int_at("leagues.size") == 0
+    expect found_named(ann, "Winter break", "⚽ 5").status() == 201
+  })
+}
+
+test "a name is kept and shown as it was typed" with scenarios {
+  name = each("شیر\u{200c}زنان", " \u{643}\u{640}اوه \u{665} FC")
+  with_server(() => {
+    ann = sign_up("ann")
+    league = found_named(ann, name, "Homa")
+    expect join_league(sign_up("bo"), league, name).status() == 201
+    shown = ann.get(path_of(league))
+    expect shown.text_at("name") == name and shown.text_at("teams.1.name") == name
+  })
+}
+
+// Stops the server and saves these names in a league, as no route would any more.
+fn save_old_names(id: Str, name: Name, teams: [Name]) {
+  kill()
+  with saved_state.Store = saved_state_disk.open_in(database, "data") {
+    database.change(rules.no_caller(), (state, _) => {
+      _ = state.leagues.update(id, league => {
+        league.name = name
+        for i, edit team in league.teams { team.name = teams[i] }
+      })
+    })
+
+    database.close()
+  }
+
+  start([])
+}
+
+test "names that are already saved stay, and their league goes on working" with scenarios {
+  names: List<Name> = ["سیمرغ", "س\u{64a}مرغ", "\u{200c}"]
+  with_server(() => {
+    ann = sign_up("ann")
+    league = found_league(ann)
+    path = path_of(league)
+    for name in ["bo", "cy"] {
+      expect join_league(sign_up(name), league, name).status() == 201
+    }
+
+    save_old_names(league.text_at("id"), "\u{200b}", names)
+
+    expect join_league(sign_up("di"), league, "Homa").status() == 201
+    expect start_season(ann, path).status() == 201
+    wait(2m)
+    expect matches_played(ann, path) == 2
+
+    shown = ann.get(path)
+    expect shown.text_at("name") == "\u{200b}"
+    for i, name in names { expect shown.text_at("teams.{i}.name") == name }
   })
 }
 
