@@ -1,10 +1,7 @@
 # Notes
 
 ## Open questions
-SPEC.md is a short brief, so these are decided for now, and the owner may want them otherwise.
-- **May names be invisible, or look alike?** Yes. A team can be named with just a zero-width
-  character, "House Five" with one added, or a rival's name with the Arabic yeh for the Persian.
-  The alternative is to refuse those in new names.
+None.
 
 ## Rules that must always hold
 1. Each pass is judged from where the defenders really stand at that moment.
@@ -17,11 +14,18 @@ SPEC.md is a short brief, so these are decided for now, and the owner may want t
 6. Nobody outside my league can see anything of it.
 7. A team that has had the ball for 30 seconds is never left alone with it: a defender is on the
    ball, or is heading for it.
+8. No new team's name is blank to the eye, or the same as another's in its league by the comparison
+   in README.md.
+9. Every saved league, result and replay reads as it did before an upgrade.
 
 ## Other rules
 Leagues
 - A league has up to 12 teams, a coach has one team in it, and she can be in up to 10 leagues.
-- Team names in a league differ by more than case. "House Five" is kept for the house.
+- "House Five" is kept for the house. It joins under that name even beside a saved team whose name
+  reads the same.
+- Names that are already saved stay, even where a new one would be refused, and their leagues go on
+  working.
+- The blank hieroglyphs U+13441 and U+13442 don't count as a name's letter.
 - Only a league's own coaches may watch its matches and scout its teams. They get in by an
   invitation code.
 - The organiser is the coach who has been in the league longest.

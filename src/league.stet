@@ -2,6 +2,7 @@
 import codec
 import error
 import unicode
+import ./names
 import ./schedule
 
 pub type Name = Text where is_name(it), "must be 1 to 60 characters on one line"
@@ -12,6 +13,9 @@ fn is_name(text: Str) -> Bool {
     and not unicode.trim(text).is_empty()
     and text.char_list().all(c => c == '\u{200c}' or not c.is_unsafe_to_print())
 }
+
+// What a coach may call a new league or team. A saved Name may be from before this rule.
+pub type NewName = Name where names.has_letter_or_digit(it), "must have a letter or a digit"
 
 const max_teams = 12
 pub const house_team_name: Name = "House Five"
@@ -96,7 +100,7 @@ pub fn League.may_expel(self, coach: Str) -> Bool {
   @phase is :open(_) and @organiser() == coach
 }
 
-pub fn League.add_team(edit self, id: Str, name: Name, coach: Str) {
+pub fn League.add_team(edit self, id: Str, name: NewName, coach: Str) {
   require @phase is :open(_)
 
   if @team_of(coach) is not none {
@@ -107,8 +111,8 @@ pub fn League.add_team(edit self, id: Str, name: Name, coach: Str) {
     fail error.conflict("The league is full.", code: "league_full")
   }
 
-  taken = @teams.map(team => unicode.name_key(team.name)) + [unicode.name_key(house_team_name)]
-  if taken.has(unicode.name_key(name)) {
+  taken = @teams.map(team => names.key(team.name)) + [names.key(house_team_name)]
+  if taken.has(names.key(name)) {
     fail error.conflict("Another team has that name.", code: "name_taken")
   }
 

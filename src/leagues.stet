@@ -4,7 +4,7 @@ import json { Json }
 import server/http { Created, Reply, Request, Response, SignedIn }
 import server/verbs { Verbs }
 import ./access
-import ./league { League, Name, Round, new_invitation }
+import ./league { League, NewName, Round, new_invitation }
 import ./state { State, database }
 
 pub fn add_routes(edit router: http.Router<Text>) {
@@ -42,7 +42,7 @@ pub fn view(id: Str, league: League, coach: Str) -> LeagueView {
   }
 }
 
-data NewLeague is Json { name: Name, team: Name }
+data NewLeague is Json { name: NewName, team: NewName }
 
 fn found(caller: SignedIn<Text>, request: Request, new: NewLeague) -> Response {
   database.write(request, caller, (state, tx) => {
@@ -55,7 +55,7 @@ fn found(caller: SignedIn<Text>, request: Request, new: NewLeague) -> Response {
 }
 
 type Invitation = Text where it.size <= 64
-data NewTeam is Json { invitation: Invitation, name: Name }
+data NewTeam is Json { invitation: Invitation, name: NewName }
 
 fn join(caller: SignedIn<Text>, request: Request, new: NewTeam) -> Response {
   database.write(request, caller, (state, tx) => {

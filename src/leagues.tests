@@ -1,6 +1,7 @@
 // These tests take names as the routes do, from a request's JSON.
 import random
 import unicode
+import ./league { Name }
 
 // Whether each of the three fields that name something new accepts this text.
 fn accepts(name: Str) -> List<Bool> {
