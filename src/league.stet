@@ -103,6 +103,16 @@ pub fn League.may_expel(self, coach: Str) -> Bool {
 pub fn League.add_team(edit self, id: Str, name: NewName, coach: Str) {
   require @phase is :open(_)
 
+  // A new coach gets in just if there's room, and her name is unlike any rival's or the house's.
+  claim succeeds
+    == ((old self).team_of(coach) is none
+      and (old @teams).size < 12
+      and names.key(name) != names.key(house_team_name)
+      and (every rival in old @teams { names.key(name) != names.key(rival.name) }))
+
+  // Her name is kept as she typed it, and nobody else's changes.
+  claim if succeeds { @teams == old @teams + [Team { id, name, coach }] }
+
   if @team_of(coach) is not none {
     fail error.conflict("You already have a team in this league.", code: "already_joined")
   }

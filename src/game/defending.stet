@@ -25,6 +25,14 @@ pub fn moves(
   press: Trigger?,
   is_long_spell: Bool,
 ) -> List<(Shirt, Zone)> {
+  // In a long spell, an outfield defender ends up on the ball, or nearer than any of them was.
+  claim if is_long_spell {
+    any (shirt, to) in result {
+      positions.defence.players.any(chaser => chaser.shirt == shirt and chaser.role != :keeper)
+        and closes_in(to, holder.zone, positions.defence.players)
+    }
+  }
+
   defenders = positions.defence.players.filter(player => player.role != :keeper)
   receivers =
     positions.attack.players.filter(player => player.role != :keeper and player.role != holder.role)
@@ -44,6 +52,12 @@ pub fn moves(
     target = if goes_to_ball { holder.zone } else { zonal_target(post, holder.zone, receivers) }
     (defender.shirt, defender.zone.toward(target, 1))
   })
+}
+
+spec fn closes_in(to: Zone, ball: Zone, defenders: [Seen]) -> Bool {
+  to == ball or every defender in defenders {
+    defender.role == :keeper or to.distance(ball) < defender.zone.distance(ball)
+  }
 }
 
 pub fn nearest(players: [Seen], zone: Zone) -> Seen? {

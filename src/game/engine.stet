@@ -59,6 +59,11 @@ type Match {
     @plan_at(:home) == (old self).plan_at(:home) and @plan_at(:away) == (old self).plan_at(:away)
   }
 
+  // Within a half, a spell on the ball starts when it changes hands, and at no other time.
+  claim every method except [play_half] {
+    @got_ball_at == if @attack.end == old @attack.end { old @got_ball_at } else { @clock }
+  }
+
 spec fn Match.plan_at(self, end: End) -> Plan {
   if @attack.end == end { @attack.plan } else { @defence.plan }
 }
