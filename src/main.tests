@@ -101,6 +101,18 @@ test "a name that passes for a rival's, or for the house's, is taken" with scena
   })
 }
 
+test "when two coaches want names that read the same, only one gets hers" with scenarios {
+  with_server(() => {
+    league = found_league(sign_up("ann"))
+    (coaches, names) = ([sign_up("bo"), sign_up("cy")], ["سیمرغ", "س\u{64a}مرغ"])
+    statuses = simulate(only: [], () => {
+      tasks.map_index(2, i => join_league(coaches[i], league, names[i]).status())
+    })
+
+    expect statuses.has(201) and statuses.has(409)
+  })
+}
+
 test "a new name needs a letter or a digit that can be seen" with scenarios {
   with_server(() => {
     (ann, bo) = (sign_up("ann"), sign_up("bo"))
