@@ -17,6 +17,10 @@ None.
 8. No new team's name is blank to the eye, or the same as another's in its league by the comparison
    in README.md.
 9. Every saved league, result and replay reads as it did before an upgrade.
+10. A stand-in comes only from what the team did on court in its matches. It has only patterns that
+    were really played, and nobody's saved plan can change it.
+11. A stand-in is always a plan that a practice accepts, just as it's returned.
+12. Every number in a series is exactly what its single practices add up to.
 
 ## Other rules
 Leagues
@@ -74,3 +78,30 @@ Matches
   by the pattern that was drawn, even if those steps are all of a shorter one. So rivals can tell
   that more was planned, though not what.
 - The pass that gets the ball to a pattern's starter counts in `lanes`, and not in the pattern.
+
+Stand-ins
+- The patterns are the first 12 in the scouting report, in its order, with empty names. If none of
+  those is an ordinary pattern, the reply is 409 `too_little_seen`.
+- One is a counter if, every time it was played whole, it was the first pattern (whole or broken
+  off) in a spell on the ball that an outfield player won in play, with no foul before it. She wins
+  it by a tackle, or by cutting out a pass or blocking a shot. Half time ends a spell.
+- A weight is 10 times the pattern's count, divided by the highest count of its sort (counter or
+  not), rounded up.
+- A role attacks from where it most often stood at the first step of the stand-in's ordinary
+  patterns. A runner or carrier counts where she set off. Broken-off tries don't count.
+- It defends from the zone that's nearest, in a straight line, to its average position at the other
+  team's passes, completed or not.
+- Fixo, left, right and pivot choose their zones in that order, each taking its best that's still
+  free. Ties go to the first of a1, a2, … e8. For a role that was never seen, all zones tie.
+- The starters are those who began the latest of the matches. Deputies are paired with roles one at
+  a time, taking the free role and free shirt that were seen together in the most events, with or
+  without the ball. Ties go by that order of roles, and then the lowest shirt.
+- There's a trigger for each of the report's `presses`, in its order. `up_to_row` is the ball's
+  furthest row from the team's goal at which such a press began. The ball is then with the pass's
+  receiver, or with whoever won it.
+
+Series
+- A series is reported as if scouting had watched its matches in the order of their seeds, so of
+  two habits that are equally common, the one that was seen first comes first.
+- `sent_off` counts red cards and second yellows.
+- While it runs, other coaches are still answered and rounds are still played.
