@@ -9,8 +9,9 @@ import server/scenarios {
   Reply, TestClient, anonymous, as_user, day, kill, set_disk_fault, start, wait,
 }
 import server/two_worlds
+import ./game/court { zone }
 import ./game/pattern { Pattern, Steps, steps }
-import ./game/plan { Plan, house_plan, random_plan }
+import ./game/plan { Plan, Post, Posts, Trigger, house_plan, random_plan }
 import ./game/referee
 import ./game/replay { End, Replay }
 import ./game/scouting { Film, Habit, Lane, Pressing }
@@ -270,13 +271,14 @@ test "a rival can't tell anything about a plan that hasn't been played" with sce
 }
 
 // Ann has a league in only one world. Bo has his own in both, so he may call every route.
-test "an outsider can't tell that a league was founded, joined or played" with scenarios {
-  set_time_limit(5m)
+// Each outsider has a test of her own, since one test can't hold the replies to both.
+fn hide_league_from(is_guest: Bool) {
   two_worlds.run(with_server, worlds => {
     (ann, bo, cy) = (sign_up("ann"), sign_up("bo"), sign_up("cy"))
     _ = start_season(bo, path_of(found_league(bo)))
     wait(2m)
-    hidden = worlds.secretly(owner: ann, outsiders: [bo, anonymous()], () => {
+    outsider = if is_guest { anonymous() } else { bo }
+    hidden = worlds.secretly(owner: ann, outsiders: [outsider], () => {
       league = found_league(ann)
       _ = join_league(cy, league, "bo's team")
       _ = start_season(ann, path_of(league))
@@ -286,6 +288,16 @@ test "an outsider can't tell that a league was founded, joined or played" with s
 
     _ = bo.put("{path_of(hidden)}/plan", plan_for(one_two))
   })
+}
+
+test "an outsider can't tell that a league was founded, joined or played" with scenarios {
+  set_time_limit(5m)
+  hide_league_from(is_guest: false)
+}
+
+test "a guest can't tell that a league was founded, joined or played" with scenarios {
+  set_time_limit(5m)
+  hide_league_from(is_guest: true)
 }
 
 test "the organiser starts the season, and the house makes up an odd number" with scenarios {
@@ -470,6 +482,71 @@ data Counts is Json {
   broken_off: List<Habit>,
   lanes: List<Lane>,
   presses: List<Pressing>,
+}
+
+const secret = "pivot runs to c7,left passes to pivot,pivot shoots"
+const fast_break = "pivot carries to c6,pivot shoots"
+
+fn simorghs_plan() -> Plan {
+  house = house_plan()
+  Plan {
+    posts: Posts {
+      ..house.posts,
+      left: Post { ..house.posts.left, attack: zone("a5") },
+      pivot: Post { ..house.posts.pivot, attack: zone("d6"), starter: 9, deputy: 5 },
+    },
+    patterns: [
+      Pattern { name: "Secret", weight: 3, steps: Steps(steps(secret)) },
+      Pattern { counter: true, steps: Steps(steps(fast_break)) },
+    ],
+    press: [Trigger { on: :pass_to_left, up_to_row: 8, cut: :pivot }],
+    tackling: :careful,
+    rotate_below: 70,
+  }
+}
+
+// Simorgh is alone in a league with the house, and its first round kicks off in a minute. Returns
+// its coach, and the paths of its league and its stand-in.
+fn start_simorgh() -> (TestClient, Text, Text) {
+  ann = sign_up("ann")
+  path = path_of(found_named(ann, "Winter break", "Simorgh"))
+  expect ann.put("{path}/plan", json.encode(simorghs_plan())).status() == 204
+  expect start_season(ann, path).status() == 201
+  (ann, path, "{team_path(ann, path)}/stand-in")
+}
+
+fn plan_in(reply: Reply) -> Plan { json.decode_strict<Plan>(reply.json_at("plan")) }
+
+test "a stand-in needs a match, and is refused as scouting is" with scenarios {
+  with_server(() => {
+    (ann, path, stand_in) = start_simorgh()
+    unseen = ann.get(stand_in)
+    expect unseen.status() == 409 and unseen.text_at("error") == "too_little_seen"
+    expect anonymous().get(stand_in).status() == 401
+    expect sign_up("cy").get(stand_in).status() == 404
+    expect ann.get("{path}/teams/nobody/stand-in").status() == 404
+    refused = ann.get("{stand_in}?last=0")
+    expect refused.status() == 400 and refused.text_at("field") == "last"
+  })
+}
+
+test "a stand-in has what the team did on court" with scenarios {
+  with_server(() => {
+    (ann, path, stand_in) = start_simorgh()
+    wait(2m)
+    reply = ann.get(stand_in)
+    expect reply.text_at("team") == "Simorgh" and reply.json_at("matches") == "[1]"
+
+    built = plan_in(reply)
+    expect built.patterns.sorted_by(it => it.counter) == [
+      Pattern { name: "", weight: 10, steps: Steps(steps(secret)) },
+      Pattern { name: "", weight: 10, counter: true, steps: Steps(steps(fast_break)) },
+    ]
+
+    report = json.decode<Counts>(ann.get("{team_path(ann, path)}/scouting").body)
+    expect built.patterns.map(it => copy it.steps[..]) == report.patterns.map(it => it.steps)
+    expect built.tackling == :firm and built.rotate_below == 60
+  })
 }
 
 test "while a round is overdue, nobody changes her plan or leaves" with scenarios {
@@ -728,6 +805,7 @@ fn set_up_customer(name: Str) -> Customer {
   _ = start_season(coach, path)
   wait(2m)
   _ = coach.get("{path}/matches/1/replay?limit=1")
+  _ = coach.get("{team_path(coach, path)}/stand-in")
 
   _ = join_league(friend, found_league(coach), "{name}'s friends")
   Customer { people: [coach, friend], leavers: [(spare, spare.new_request("POST", "/logout", ""))] }

@@ -159,3 +159,20 @@ pub fn get_scouting(
     it => reports.report_for(it, caller.id, asked.id, asked.team, asked.span),
   )
 }
+
+pub fn get_stand_in(
+  state: State,
+  caller: SignedIn<Text>,
+  asked: Asked,
+  change: Change,
+) -> ProofOnly<Bool> fails nothing {
+  claim result
+
+  keeps_secrets(
+    state,
+    caller,
+    asked.id,
+    change,
+    it => reports.stand_in_for(it, caller.id, asked.id, asked.team, asked.span),
+  )
+}

@@ -1,17 +1,20 @@
-// The route for scouting a team.
+// The routes for scouting a team, and for fetching its stand-in.
 import error
 import json { Json }
 import server/http { Request, SignedIn }
 import server/store
 import server/verbs { Verbs }
 import ./access
+import ./game/plan { Plan }
 import ./game/replay { End, Replay }
 import ./game/scouting { Film, Habit, Lane, Pressing }
+import ./game/stand_in
 import ./league { Fixture }
 import ./state { State, database }
 
 pub fn add_routes(edit router: http.Router<Text>) {
   router.read("GET /leagues/:id/teams/:team/scouting", scout)
+  router.read("GET /leagues/:id/teams/:team/stand-in", show_stand_in)
 }
 
 pub type MatchCount = Int where it >= 1
@@ -48,6 +51,34 @@ fn report(team_name: Str, chosen: [(Int, End)], films: [Film]) -> Report {
     lanes: scouting.lanes(films),
     presses: scouting.presses(films),
   }
+}
+
+pub data StandIn is Json { team: Text, matches: List<Int>, plan: Plan }
+
+fn show_stand_in(
+  caller: SignedIn<Text>,
+  request: Request,
+  id: Str,
+  team: Str,
+  span: Span,
+) -> StandIn {
+  database.read(request, state => stand_in_for(state, caller.id, id, team, span))
+}
+
+pub fn stand_in_for(state: State, coach: Str, id: Str, team: Str, span: Span) -> StandIn {
+  seat = access.seat(state, coach, id)
+  scouted = error.found(seat.league.teams.first_where(it => it.id == team))
+  chosen = latest_matches(state.fixtures, id, team, span)
+  stand_in_of(scouted.name, chosen, films_of(state.replays, id, chosen))
+}
+
+fn stand_in_of(team_name: Str, chosen: [(Int, End)], films: [Film]) -> StandIn {
+  plan = stand_in.build(films) else fail error.conflict(
+    "Too little of this team's play has been seen to make a plan of.",
+    code: "too_little_seen",
+  )
+
+  StandIn { team: team_name, matches: chosen.map(((number, _)) => number), plan }
 }
 
 fn latest_matches(

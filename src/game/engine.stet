@@ -13,7 +13,6 @@ import ./defending
 import ./tackling
 
 const beat_seconds = 3
-const half_seconds = 1200
 const press_seconds = 12
 const press_effort = 60        // for each defender, in each beat of a press
 const long_spell_seconds = 30  // After this long with one team, a defender goes to the ball.
@@ -102,7 +101,7 @@ pub fn play(home: Plan, away: Plan, seed: u64) -> Replay {
 fn Match.play_half(edit self) {
   claim never uses Squad.new  // A fresh squad would forget who was sent off.
 
-  @half_ends = @clock + half_seconds
+  @half_ends = @clock + replay.half_seconds
   @got_ball_at = @clock
   var start = @kick_off()
   loop {

@@ -12,6 +12,10 @@ pub data Positions { attack: Side, defence: Side }
 
 pub fn Side.in_role(self, role: Role) -> Seen? { @players.first_where(seen => seen.role == role) }
 
+pub fn Side.wearing(self, shirt: Shirt) -> Seen? {
+  @players.first_where(seen => seen.shirt == shirt)
+}
+
 pub fn Positions.new(attack: Squad, defence: Squad, now: MatchTime) -> Positions {
   claim shows(result.attack, attack, false) and shows(result.defence, defence, true)
   claim is_by_shirt(result.attack.players)

@@ -4,10 +4,12 @@ import ./court { Zone }
 import ./passing { Pass }
 import ./pattern { Role, Step }
 import ./plan { Cue }
-import ./positions { Positions }
+import ./positions { Positions, Seen }
 import ./shooting { Shot }
 import ./squad { MatchTime, Shirt, Squad }
 import ./tackling { Card }
+
+pub const half_seconds = 1200
 
 pub type End = home | away
 
@@ -71,6 +73,19 @@ pub spec fn step_shown(action: Action) -> [Step] {
 }
 
 pub fn Action.is_goal(self) -> Bool { self is :shot(shot) and shot.outcome == :goal }
+
+pub fn Event.half(self) -> Int { @second / half_seconds + 1 }
+
+// The defender who has the ball after this event, if she won it and it's still in play.
+pub fn Event.ball_winner(self) -> Seen? {
+  match @action {
+    :pass(pass) => @positions.defence.wearing(try pass.taken_by)
+    :shot(shot) if shot.outcome == :saved => @positions.defence.in_role(:keeper)
+    :shot(shot) => @positions.defence.wearing(try shot.taken_by)
+    :tackle(tackle) => @positions.defence.wearing(tackle.shirt)
+    :run(_) | :carry(_) | :press(_) | :foul(_) | :substitution(_) => none
+  }
+}
 
 pub fn Replay.goals(self, end: End) -> Int {
   @plays

@@ -1,0 +1,138 @@
+import ./court { zone }
+import ./passing { Outcome, Pass }
+import ./pattern { Role, steps }
+import ./plan { house_plan }
+import ./positions { Positions }
+import ./replay { Action, End, Event, Foul, Kind, Move, Replay, Substitution, Tackle }
+import ./shooting { Finish, Shot }
+import ./squad { MatchTime, Shirt, Squad }
+
+// These helpers make up a match, in which the scouted team is at home. Everyone stands in the house
+// plan's defending zones, unless a test moves her.
+
+fn event(action: Action, second: MatchTime = 0) -> Event {
+  squad = Squad.new(house_plan().posts)
+  Event { second, action, positions: Positions.new(squad, squad, second) }
+}
+
+fn pass(from: Role, to: Role, outcome: Outcome = :completed, taken_by: Shirt? = none) -> Action {
+  :pass(Pass { from, to, threats: [], stray_chance: 0, roll: 0, outcome, taken_by })
+}
+
+fn shot(by: Role, outcome: Finish, taken_by: Shirt? = none) -> Action {
+  :shot(Shot { by, kick: :open_play, threats: [], goal_chance: 0, roll: 0, outcome, taken_by })
+}
+
+const tackle: Action = :tackle(Tackle { shirt: 2 })
+const foul: Action = :foul(Foul { shirt: 2, team_fouls: 1, card: none })
+
+fn build_up(attacking: End, action: Action, second: MatchTime = 0) -> Play {
+  Play { attacking, kind: :build_up, events: [event(action, second)] }
+}
+
+// The scouted team carries out these steps.
+fn played(script: Str, kind: Kind = :pattern, second: MatchTime = 0) -> Play {
+  actions: List<Action> = steps(script).map(step => match step {
+    :pass(from, to) => pass(from, to)
+    :run(by, to) => :run(Move { by, from: zone("c5"), to })
+    :carry(by, to) => :carry(Move { by, from: zone("c5"), to })
+    :shoot(by) => shot(by, :wide)
+  })
+
+  Play { attacking: :home, kind, events: actions.map(action => event(action, second)) }
+}
+
+fn settled(script: Str, times: Size = 1) -> List<Play> {
+  List.filled(times, [build_up(:away, shot(:pivot, :wide)), played(script)]).flat_map(it => it)
+}
+
+fn countered(script: Str, times: Size = 1) -> List<Play> {
+  List.filled(times, [build_up(:away, tackle), played(script)]).flat_map(it => it)
+}
+
+fn film(plays: List<Play>) -> Film { Film { end: :home, replay: Replay { plays } } }
+
+fn built_from(plays: List<Play>) -> Plan { build([film(plays)]) else panic("too little was seen") }
+
+test "a weight goes by the highest count of the pattern's own sort, rounded up" {
+  built = built_from(
+    settled("left shoots", 13)
+      + countered("pivot carries to c6", 3)
+      + settled("right shoots", 1)
+      + settled("fixo shoots", 40)
+      + countered("pivot shoots", 7)
+  )
+
+  expect built.patterns == [
+    Pattern { weight: 10, steps: Steps(steps("fixo shoots")) },
+    Pattern { weight: 4, steps: Steps(steps("left shoots")) },
+    Pattern { weight: 10, counter: true, steps: Steps(steps("pivot shoots")) },
+    Pattern { weight: 5, counter: true, steps: Steps(steps("pivot carries to c6")) },
+    Pattern { weight: 1, steps: Steps(steps("right shoots")) },
+  ]
+}
+
+// Whether "pivot shoots" is a counter, if it's played just once, after these plays.
+fn is_counter_after(plays: List<Play>, second: MatchTime = 0) -> Bool {
+  built = built_from(settled("left shoots", 2) + plays + [played("pivot shoots", second: second)])
+  built.patterns.any(it => it.counter and it.steps == steps("pivot shoots"))
+}
+
+test "a counter follows a ball that an outfield player won in play" {
+  for won in [tackle, pass(:fixo, :left, :intercepted, 3), shot(:left, :blocked, 4)] {
+    expect is_counter_after([build_up(:away, won)])
+  }
+
+  for given in [
+    pass(:fixo, :left, :intercepted, 1),
+    pass(:fixo, :left, :stray),
+    shot(:left, :saved),
+    shot(:left, :wide),
+    shot(:left, :goal),
+  ] {
+    expect not is_counter_after([build_up(:away, given)])
+  }
+}
+
+test "a counter is its spell's first pattern, with no foul before it" {
+  won = build_up(:away, tackle)
+  gap_filled: Action = :substitution(Substitution { team: :away, off: none, on: 6 })
+  expect is_counter_after([won, build_up(:home, pass(:fixo, :pivot))])
+  expect is_counter_after([won, build_up(:home, gap_filled)])
+  expect not is_counter_after([won, build_up(:home, foul)])
+  expect not is_counter_after([won, build_up(:home, foul), build_up(:home, pass(:fixo, :pivot))])
+  expect not is_counter_after([won, played("fixo passes to pivot", each(:pattern, :broken_off))])
+}
+
+test "half time ends a spell" {
+  won = build_up(:away, tackle, 1194)
+  expect is_counter_after([won], second: 1197)
+  expect not is_counter_after([won], second: 1200)
+  expect is_counter_after([build_up(:away, tackle, 1200)], second: 1200)
+}
+
+test "a pattern that was played once from a settled start, in any match, isn't a counter" {
+  films = [film(countered("pivot shoots", 9)), film([played("pivot shoots")])]
+  expect build(films)?.patterns.map(it => it.counter) == [false]
+}
+
+test "a longer pattern that was broken off doesn't stop a counter from being one" {
+  built = built_from(
+    [played("pivot carries to c6", :broken_off)]
+      + countered("pivot carries to c6", 2)
+      + settled("left shoots")
+  )
+
+  expect built.patterns.map(it => it.counter) == [true, false]
+}
+
+test "only the first 12 patterns count, and one of them has to be ordinary" {
+  counters = List.filled_by(12, i => countered("left carries to {["a", "b"][i % 2]}{i / 2 + 1}", 2))
+  expect build([]) is none
+  expect build([film([played("left shoots", :broken_off)])]) is none
+  expect build([film(counters[0])]) is none
+  expect build([film(settled("left shoots") + counters.flat_map(it => it))]) is none
+
+  built = built_from(settled("left shoots", 3) + counters.flat_map(it => it))
+  expect built.patterns.size == 12 and built.patterns[11].steps == steps("left carries to a6")
+}
