@@ -545,6 +545,10 @@ test "a stand-in has what the team did on court" with scenarios {
 
     report = json.decode<Counts>(ann.get("{team_path(ann, path)}/scouting").body)
     expect built.patterns.map(it => copy it.steps[..]) == report.patterns.map(it => it.steps)
+
+    posts = [built.posts.fixo, built.posts.left, built.posts.right, built.posts.pivot]
+    expect posts.map(it => "{it.attack}") == ["c3", "a5", "e4", "d6"]
+    expect posts.map(it => (it.starter, it.deputy)) == [(2, 6), (3, 7), (4, 8), (9, 5)]
     expect built.tackling == :firm and built.rotate_below == 60
   })
 }

@@ -4,6 +4,7 @@ import ./pattern { Pattern, Step, Steps, Weight }
 import ./plan { Patterns, Plan }
 import ./replay { Play, steps_in }
 import ./scouting { Film, Habit }
+import ./seen_posts
 
 const most_patterns = 12
 
@@ -11,7 +12,8 @@ const most_patterns = 12
 pub fn build(films: [Film]) -> Plan? {
   habits = scouting.habits(films, :pattern)
   patterns = try Patterns.of(weighed(habits.first_items(most_patterns), ordinary_steps(films)))
-  Plan { ..plan.house_plan(), patterns }
+  ordinary = patterns.filter(it => not it.counter).map(it => copy it.steps[..])
+  Plan { ..plan.house_plan(), posts: seen_posts.posts(films, ordinary), patterns }
 }
 
 // Patterns

@@ -1,8 +1,8 @@
-import ./court { zone }
+import ./court { all_zones, zone }
 import ./passing { Outcome, Pass }
 import ./pattern { Role, steps }
-import ./plan { house_plan }
-import ./positions { Positions }
+import ./plan { Post, Posts, house_plan }
+import ./positions { Positions, Seen }
 import ./replay { Action, End, Event, Foul, Kind, Move, Replay, Substitution, Tackle }
 import ./shooting { Finish, Shot }
 import ./squad { MatchTime, Shirt, Squad }
@@ -135,4 +135,105 @@ test "only the first 12 patterns count, and one of them has to be ordinary" {
 
   built = built_from(settled("left shoots", 3) + counters.flat_map(it => it))
   expect built.patterns.size == 12 and built.patterns[11].steps == steps("left carries to a6")
+}
+
+// Posts
+
+// The scouted team's players are changed in each of the play's events.
+fn changed(take play: Play, change: fn(edit List<Seen>)) -> Play {
+  for edit shown in play.events {
+    edit side = if play.attacking == :home {
+      shown.positions.attack
+    } else {
+      shown.positions.defence
+    }
+
+    change(edit side.players)
+  }
+
+  play
+}
+
+// Fixo, left, right and pivot stand in these zones, by their own names. A "-" isn't on court.
+fn standing(take play: Play, zones: Str) -> Play {
+  (names, is_defending) = (zones.words().list(), play.attacking == :away)
+  changed(play, players => {
+    players.retain(player => player.role == :keeper or names[player.shirt - 2] != "-")
+    for edit player in players[1..] {
+      hers = zone(names[player.shirt - 2])
+      player.zone = if is_defending { hers.flipped() } else { hers }
+    }
+  })
+}
+
+fn wearing(take play: Play, shirts: [Shirt]) -> Play {
+  changed(play, players => {
+    for i, shirt in shirts { players[i + 1].shirt = shirt }
+  })
+}
+
+fn listed(posts: Posts, part: fn(Post) -> Text) -> Text {
+  [posts.fixo, posts.left, posts.right, posts.pivot].map(part).join(" ")
+}
+
+fn attack_after(plays: List<Play>) -> Text { listed(built_from(plays).posts, it => "{it.attack}") }
+
+fn defence_after(stands: [Str]) -> Text {
+  passes = stands.map(zones => standing(build_up(:away, pass(:fixo, :left)), zones))
+  listed(built_from(settled("left shoots") + passes).posts, it => "{it.defend}")
+}
+
+test "a role attacks from where it most often began an ordinary pattern that was played whole" {
+  usual = standing(played("left shoots"), "c3 a5 e4 d6")
+  odd = standing(played("left shoots"), "a1 a2 a3 a4")
+  counter = [build_up(:away, tackle), standing(played("pivot shoots"), "a1 a2 a3 a4")]
+  broken = Play { ..odd, kind: :broken_off }
+  expect attack_after([usual, odd, usual, broken, broken] + counter + counter) == "c3 a5 e4 d6"
+}
+
+test "a runner or carrier counts where she set off, at the first step" {
+  var play =
+    standing(played(each("pivot runs to c7,left shoots", "pivot carries to c7")), "c3 a4 e4 c7")
+  gap_filled: Action = :substitution(Substitution { team: :away, off: none, on: 6 })
+  play.events.insert(0, event(gap_filled))
+  expect attack_after([play]) == "c3 a4 e4 c5"
+}
+
+test "a pattern past the first 12 doesn't move a role's attacking zone" {
+  scripts = List.filled_by(40, i => "left passes to right,left runs to {all_zones()[i]}")
+  plays = scripts[..12].map(it => standing(played(it), "c3 a5 e4 d6"))
+    + scripts[12..].map(it => standing(played(it), "a1 a2 a3 a4"))
+  expect attack_after(plays) == "c3 a5 e4 d6"
+}
+
+test "roles choose in turn, and ties go to the first of a1, a2, … e8" {
+  plays = ["c3 c3 b1 -", "c3 c3 a8 -", "c3 e5 c3 -"].map(it => standing(played("left shoots"), it))
+  full_strength = build_up(:away, shot(:pivot, :wide))
+  expect attack_after([full_strength] + plays) == "c3 e5 a8 a1"
+  expect defence_after([]) == "a1 a2 a3 a4"
+}
+
+test "a role defends from the free zone nearest its average position" {
+  expect defence_after(["c2 c2 d3 c5"]) == "c2 b2 d3 c5"
+  expect defence_after(["c1 b2 e1 -", "c3 d2 e2 -"]) == "c2 b2 e1 a1"
+
+  // The pivot's average is nearest b3 in a straight line, though she never stood there.
+  expect defence_after(["e1 e2 e3 a1", "e1 e2 e3 a1", "e1 e2 e3 e8"]) == "e1 e2 e3 b3"
+}
+
+test "the starters began the latest match, and the deputies are paired by the most events" {
+  spell = build_up(:away, foul)
+  earlier = settled("left shoots").map(it => wearing(it, [9, 8, 7, 6]))
+  latest = [spell]
+    + List.filled(4, wearing(spell, [6, 3, 4, 5]))
+    + List.filled(5, wearing(build_up(:home, foul), [2, 3, 6, 5]))
+
+  posts = (build([film(earlier), film(latest)]) else panic("too little was seen")).posts
+  expect listed(posts, it => "{it.starter}/{it.deputy}") == "2/9 3/8 4/6 5/7"
+}
+
+test "deputies who tie go by the order of roles, and then the lowest shirt" {
+  spell = build_up(:away, foul)
+  plays = settled("left shoots") + [wearing(spell, [2, 9, 4, 5]), wearing(spell, [2, 3, 4, 9])]
+  expect listed(built_from(plays).posts, it => "{it.deputy}") == "6 9 7 8"
 }
