@@ -549,7 +549,39 @@ test "a stand-in has what the team did on court" with scenarios {
     posts = [built.posts.fixo, built.posts.left, built.posts.right, built.posts.pivot]
     expect posts.map(it => "{it.attack}") == ["c3", "a5", "e4", "d6"]
     expect posts.map(it => (it.starter, it.deputy)) == [(2, 6), (3, 7), (4, 8), (9, 5)]
+    expect reply.json_at("plan.press") == `[{"on":"pass_to_left","up_to_row":5}]`
     expect built.tackling == :firm and built.rotate_below == 60
+
+    body = "\{\"plan\":{plan_for(one_two)},\"opponent\":{reply.json_at("plan")}}"
+    expect ann.post("/practice/replay", body).status() == 200
+  })
+}
+
+test "a new plan changes a stand-in only once it has been played" with scenarios {
+  with_server(() => {
+    (ann, path, stand_in) = start_simorgh()
+    wait(2m)
+    before = ann.get(stand_in)
+    solo = Steps(steps("right carries to e6,right shoots"))
+    new = Plan { ..simorghs_plan(), patterns: [Pattern { steps: solo }], press: [] }
+    expect ann.put("{path}/plan", json.encode(new)).status() == 204
+    expect before.status() == 200 and ann.get(stand_in).body == before.body
+    kill()
+    start([])
+    expect ann.get(stand_in).body == before.body
+
+    wait(day * 7)
+    both = plan_in(ann.get(stand_in))
+    expect both.patterns.size == 3 and both.press == plan_in(before).press
+    for (script, counter) in [(secret, false), (fast_break, true)] {
+      expect both.patterns.any(it => it.steps == steps(script) and it.counter == counter)
+    }
+
+    expect both.patterns.any(it => it.steps == solo and not it.counter)
+
+    latest = ann.get("{stand_in}?last=1")
+    expect latest.json_at("matches") == "[2]" and latest.json_at("plan.press") == "[]"
+    expect plan_in(latest).patterns == [Pattern { weight: 10, steps: solo }]
   })
 }
 

@@ -1,8 +1,9 @@
 // A plan that plays as a team was seen to play. It's built from replays, and no coach's plan comes
 // in here.
+import ./court { Row }
 import ./pattern { Pattern, Step, Steps, Weight }
-import ./plan { Patterns, Plan }
-import ./replay { Play, steps_in }
+import ./plan { Cue, Patterns, Plan, Trigger, Triggers }
+import ./replay { Event, Play, steps_in }
 import ./scouting { Film, Habit }
 import ./seen_posts
 
@@ -13,7 +14,16 @@ pub fn build(films: [Film]) -> Plan? {
   habits = scouting.habits(films, :pattern)
   patterns = try Patterns.of(weighed(habits.first_items(most_patterns), ordinary_steps(films)))
   ordinary = patterns.filter(it => not it.counter).map(it => copy it.steps[..])
-  Plan { ..plan.house_plan(), posts: seen_posts.posts(films, ordinary), patterns }
+
+  // Replays don't record these two.
+  Plan { tackling, rotate_below, .. } = plan.house_plan()
+  Plan {
+    posts: seen_posts.posts(films, ordinary),
+    patterns,
+    press: Triggers(triggers(films)),
+    tackling,
+    rotate_below,
+  }
 }
 
 // Patterns
@@ -56,4 +66,40 @@ fn may_be_counter(play: Play, earlier_plays: [Play]) -> Bool {
   }
 
   false
+}
+
+// The press
+
+// Replays don't record whose lane was cut.
+fn triggers(films: [Film]) -> List<Trigger> {
+  rows = furthest_rows(films)
+  scouting.presses(films).map(pressing => Trigger { on: pressing.on, up_to_row: rows[pressing.on] })
+}
+
+// How far from the team's goal the ball has been when a press began, for each cue.
+fn furthest_rows(films: [Film]) -> Map<Cue, Row> {
+  var furthest = Map<Cue, Row>()
+  for film in films {
+    // A press doesn't show who has the ball, so that comes from the event that set it off.
+    var ball: Row? = none
+    for play in film.replay.plays {
+      for event in play.events {
+        if ball_row_after(event) is some(row) { ball = row }
+        if play.attacking != film.end and event.action is :press(press) {
+          row = ball else panic("a press follows a pass or a turnover")
+          furthest[press.on] = max(row, furthest.get(press.on) else row)
+        }
+      }
+    }
+  }
+
+  furthest
+}
+
+// Where a turnover or a pass leaves the ball, from the goal of the team that's then without it.
+fn ball_row_after(event: Event) -> Row? {
+  if event.ball_winner() is some(winner) { return winner.zone.row }
+  :pass(pass) = event.action else return none
+  receiver = event.positions.attack.in_role(pass.to) else panic("a receiver is on court")
+  receiver.zone.flipped().row
 }

@@ -3,7 +3,7 @@ import ./passing { Outcome, Pass }
 import ./pattern { Role, steps }
 import ./plan { Post, Posts, house_plan }
 import ./positions { Positions, Seen }
-import ./replay { Action, End, Event, Foul, Kind, Move, Replay, Substitution, Tackle }
+import ./replay { Action, End, Event, Foul, Kind, Move, Press, Replay, Substitution, Tackle }
 import ./shooting { Finish, Shot }
 import ./squad { MatchTime, Shirt, Squad }
 
@@ -23,6 +23,7 @@ fn shot(by: Role, outcome: Finish, taken_by: Shirt? = none) -> Action {
   :shot(Shot { by, kick: :open_play, threats: [], goal_chance: 0, roll: 0, outcome, taken_by })
 }
 
+const gap_filled: Action = :substitution(Substitution { team: :away, off: none, on: 6 })
 const tackle: Action = :tackle(Tackle { shirt: 2 })
 const foul: Action = :foul(Foul { shirt: 2, team_fouls: 1, card: none })
 
@@ -96,7 +97,6 @@ test "a counter follows a ball that an outfield player won in play" {
 
 test "a counter is its spell's first pattern, with no foul before it" {
   won = build_up(:away, tackle)
-  gap_filled: Action = :substitution(Substitution { team: :away, off: none, on: 6 })
   expect is_counter_after([won, build_up(:home, pass(:fixo, :pivot))])
   expect is_counter_after([won, build_up(:home, gap_filled)])
   expect not is_counter_after([won, build_up(:home, foul)])
@@ -194,7 +194,6 @@ test "a role attacks from where it most often began an ordinary pattern that was
 test "a runner or carrier counts where she set off, at the first step" {
   var play =
     standing(played(each("pivot runs to c7,left shoots", "pivot carries to c7")), "c3 a4 e4 c7")
-  gap_filled: Action = :substitution(Substitution { team: :away, off: none, on: 6 })
   play.events.insert(0, event(gap_filled))
   expect attack_after([play]) == "c3 a4 e4 c5"
 }
@@ -236,4 +235,42 @@ test "deputies who tie go by the order of roles, and then the lowest shirt" {
   spell = build_up(:away, foul)
   plays = settled("left shoots") + [wearing(spell, [2, 9, 4, 5]), wearing(spell, [2, 3, 4, 9])]
   expect listed(built_from(plays).posts, it => "{it.deputy}") == "6 9 7 8"
+}
+
+// The press
+
+fn press(on: Cue) -> Action { :press(Press { on }) }
+
+// The other team's fixo is on the scouted team's row 7, its left on row 6 and its pivot on row 4.
+test "a trigger reaches as far as the ball was when such a press began" {
+  built = built_from(
+    settled("left shoots") + [
+      build_up(:away, pass(:fixo, :pivot)),
+      build_up(:away, press(:pass_to_pivot)),
+      build_up(:away, pass(:left, :fixo)),
+      build_up(:away, press(:back_pass)),
+      build_up(:away, pass(:pivot, :left)),
+      build_up(:away, press(:back_pass)),
+      build_up(:home, pass(:left, :fixo)),
+      build_up(:home, press(:pass_to_fixo)),
+    ]
+  )
+
+  expect built.press
+    == [Trigger { on: :back_pass, up_to_row: 7 }, Trigger { on: :pass_to_pivot, up_to_row: 4 }]
+}
+
+test "after a turnover, the ball is with whoever won it" {
+  losses: List<(Action, Row)> = [
+    (tackle, 7),
+    (pass(:fixo, :left, :intercepted, 5), 4),
+    (shot(:left, :blocked, 3), 6),
+    (shot(:left, :saved), 8),
+  ]
+
+  for (loss, up_to_row) in losses {
+    plays = [build_up(:home, loss), build_up(:away, gap_filled), build_up(:away, press(:turnover))]
+    expect built_from(settled("left shoots") + plays).press
+      == [Trigger { on: :turnover, up_to_row }]
+  }
 }
