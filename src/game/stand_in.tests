@@ -1,7 +1,10 @@
+import json
+import ./analyst
 import ./court { all_zones, zone }
+import ./engine
 import ./passing { Outcome, Pass }
 import ./pattern { Role, steps }
-import ./plan { Post, Posts, house_plan }
+import ./plan { Post, Posts, house_plan, random_plan }
 import ./positions { Positions, Seen }
 import ./replay { Action, End, Event, Foul, Kind, Move, Press, Replay, Substitution, Tackle }
 import ./shooting { Finish, Shot }
@@ -273,4 +276,40 @@ test "after a turnover, the ball is with whoever won it" {
     expect built_from(settled("left shoots") + plays).press
       == [Trigger { on: :turnover, up_to_row }]
   }
+}
+
+// Real matches
+
+test "a stand-in is the analyst's, and a practice takes it as it's written" (
+  earlier: u64,
+  later: u64,
+  theirs: u64,
+) {
+  set_time_limit(120s)
+  films = [
+    Film { end: :home, replay: engine.play(random_plan(earlier), random_plan(theirs), later) },
+    Film { end: :away, replay: engine.play(random_plan(theirs), random_plan(later), earlier) },
+  ]
+
+  expect build(films) == analyst.stand_in(films)
+  built = build(films) else return
+  expect json.decode_strict<Plan>(json.encode(built)) == built
+  expect not engine.play(house_plan(), built, theirs).plays.is_empty()
+}
+
+test "a stand-in never does what the real plan couldn't have" (ours: u64, theirs: u64) {
+  set_time_limit(120s)
+  real = random_plan(ours)
+  replay = engine.play(random_plan(theirs), real, theirs)
+  built = build([Film { end: :away, replay }]) else return
+
+  for guess in built.patterns {
+    expect real.patterns.any(it => it.steps == guess.steps and (guess.counter or not it.counter))
+  }
+
+  for guess in built.press {
+    expect real.press.any(it => it.on == guess.on and it.up_to_row >= guess.up_to_row)
+  }
+
+  expect listed(built.posts, it => "{it.starter}") == listed(real.posts, it => "{it.starter}")
 }
