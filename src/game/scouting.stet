@@ -2,7 +2,7 @@
 import ./court { Zone }
 import ./pattern { Step }
 import ./plan { Cue }
-import ./replay { End, Event, Kind, Play, Replay, steps_in }
+import ./replay { End, Kind, Play, Replay, steps_in }
 
 // A match, and which end the scouted team played at.
 pub data Film { end: End, replay: Replay }
@@ -94,16 +94,26 @@ pub data Lane { from: Zone, to: Zone, times: Int, completed: Int }
 // Every lane that the team passed along, commonest first.
 pub fn lanes(films: [Film]) -> List<Lane> {
   var found = Map<(Zone, Zone), Lane>()
-  for event in events_of(films, is_attacking: true) {
-    :pass(pass) = event.action else continue
-    passer = event.positions.attack.in_role(pass.from) else panic("a passer is on court")
-    receiver = event.positions.attack.in_role(pass.to) else panic("a receiver is on court")
-    (from, to) = (passer.zone, receiver.zone)
-    edit lane = found.get_or_insert((from, to), Lane { from, to, times: 0, completed: 0 })
-    lane.times += 1
-    if pass.outcome == :completed { lane.completed += 1 }
-  }
+  for film in films { count_lanes(edit found, film.replay.plays, film.end) }
+  ranked_lanes(found)
+}
 
+fn count_lanes(edit found: Map<(Zone, Zone), Lane>, plays: [Play], end: End) {
+  for play in plays {
+    if play.attacking != end { continue }
+    for event in play.events {
+      :pass(pass) = event.action else continue
+      passer = event.positions.attack.in_role(pass.from) else panic("a passer is on court")
+      receiver = event.positions.attack.in_role(pass.to) else panic("a receiver is on court")
+      (from, to) = (passer.zone, receiver.zone)
+      edit lane = found.get_or_insert((from, to), Lane { from, to, times: 0, completed: 0 })
+      lane.times += 1
+      if pass.outcome == :completed { lane.completed += 1 }
+    }
+  }
+}
+
+fn ranked_lanes(found: Map<(Zone, Zone), Lane>) -> List<Lane> {
   found.values().sorted_by(lane => -lane.times)
 }
 
@@ -112,16 +122,43 @@ pub data Pressing { on: Cue, times: Int }
 // What set off the team's presses, commonest first.
 pub fn presses(films: [Film]) -> List<Pressing> {
   var found = Map<Cue, Int>()
-  for event in events_of(films, is_attacking: false) {
-    if event.action is :press(press) { found.increment(press.on) }
-  }
+  for film in films { count_presses(edit found, film.replay.plays, film.end) }
+  ranked_presses(found)
+}
 
+fn count_presses(edit found: Map<Cue, Int>, plays: [Play], end: End) {
+  for play in plays {
+    if play.attacking == end { continue }
+    for event in play.events {
+      if event.action is :press(press) { found.increment(press.on) }
+    }
+  }
+}
+
+fn ranked_presses(found: Map<Cue, Int>) -> List<Pressing> {
   found.map((on, times) => Pressing { on, times }).sorted_by(pressing => -pressing.times)
 }
 
-fn events_of(films: [Film], is_attacking: Bool) -> List<Event> {
-  films.flat_map(film => {
-    plays = film.replay.plays.filter(play => (play.attacking == film.end) == is_attacking)
-    plays.flat_map(play => play.events)
-  })
+// Counts the same things a match at a time, for when there are too many replays to keep.
+pub type Notebook {
+  whole: List<Sighting>,
+  partial: List<Sighting>,
+  passes: Map<(Zone, Zone), Lane>,
+  cues: Map<Cue, Int>,
 }
+
+pub fn Notebook.new() -> Notebook {
+  Notebook { whole: [], partial: [], passes: Map(), cues: Map() }
+}
+
+pub fn Notebook.watch(edit self, played: Replay, end: End) {
+  @whole.append(sightings_in(played.plays, end, :pattern))
+  @partial.append(sightings_in(played.plays, end, :broken_off))
+  count_lanes(edit @passes, played.plays, end)
+  count_presses(edit @cues, played.plays, end)
+}
+
+pub fn Notebook.patterns(self) -> List<Habit> { tally(@whole) }
+pub fn Notebook.broken_off(self) -> List<Habit> { tally(@partial) }
+pub fn Notebook.lanes(self) -> List<Lane> { ranked_lanes(@passes) }
+pub fn Notebook.presses(self) -> List<Pressing> { ranked_presses(@cues) }

@@ -85,3 +85,20 @@ test "the house's habits can all be found in one match" {
 }
 
 expect habits([], :pattern).is_empty() and lanes([]).is_empty()
+
+test "a notebook that's kept match by match reads as a report of them all" (
+  ours: u64,
+  theirs: u64,
+) {
+  set_time_limit(120s)
+  films = [
+    Film { end: :home, replay: engine.play(random_plan(ours), random_plan(theirs), ours) },
+    Film { end: :away, replay: engine.play(random_plan(theirs), random_plan(ours), theirs) },
+  ]
+
+  var notebook = Notebook()
+  for film in films { notebook.watch(film.replay, film.end) }
+  expect notebook.patterns() == habits(films, :pattern)
+  expect notebook.broken_off() == habits(films, :broken_off)
+  expect notebook.lanes() == lanes(films) and notebook.presses() == presses(films)
+}
