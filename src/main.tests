@@ -15,6 +15,7 @@ import ./game/plan { Plan, Post, Posts, Trigger, house_plan, random_plan }
 import ./game/referee
 import ./game/replay { End, Replay }
 import ./game/scouting { Film, Habit, Lane, Pressing }
+import ./game/series { Score, Series, added_up }
 import ./league { Name }
 
 fn with_server(scenario: fn()) { scenarios.run(main, scenario) }
@@ -238,10 +239,68 @@ test "a practice goes by the two plans and the seed that are sent" with scenario
   })
 }
 
+// The house plan plays the house, with these further fields in the request.
+fn house_series(coach: TestClient, fields: Str) -> Reply {
+  coach.post("/practice/series", "\{\"plan\":{json.encode(house_plan())}{fields}}")
+}
+
+test "a series gives each score, and both sides' totals" with scenarios {
+  with_server(() => {
+    reply = house_series(sign_up("ann"), `,"seed":7,"matches":3`)
+    Series { scores, won, drawn, lost, home, away } = json.decode_strict<Series>(reply.body)
+    expect scores.map(it => (it.home_goals, it.away_goals)) == [(4, 5), (4, 4), (4, 4)]
+    expect (won, drawn, lost) == (0, 2, 1)
+    expect (home.goals, home.shots, home.fouls, home.sent_off) == (12, 173, 18, 1)
+    expect home.patterns[0] == Habit { steps: steps(fast_break), times: 117, goals: 6 }
+    expect home.presses == [Pressing { on: :back_pass, times: 10 }]
+    expect (away.goals, away.shots, away.fouls, away.sent_off) == (13, 152, 20, 1)
+    expect away.presses.sum(it => it.times) == 14
+  })
+}
+
+test "a series has 1 to 100 matches, and a seed for each" with scenarios {
+  with_server(() => {
+    ann = sign_up("ann")
+    expect house_series(ann, "").int_at("scores.size") == 50
+    expect house_series(ann, `,"matches":100`).int_at("scores.size") == 100
+    expect house_series(ann, `,"seed":18446744073709551615,"matches":1`).status() == 200
+    refusals = [
+      (`,"matches":0`, "matches"),
+      (`,"matches":101`, "matches"),
+      (`,"seed":18446744073709551615,"matches":2`, "seed"),
+      (`,"seed":18446744073709551567`, "seed"),
+    ]
+
+    for (fields, field) in refusals {
+      refused = house_series(ann, fields)
+      expect refused.status() == 400 and refused.text_at("field") == field
+    }
+
+    expect house_series(anonymous(), "").status() == 401
+  })
+}
+
+test "a series adds up the practices with the same plans and seeds" with scenarios {
+  with_server(() => {
+    ann = sign_up("ann")
+    plans = "\"plan\":{json.encode(random_plan(1))},\"opponent\":{json.encode(random_plan(2))}"
+    replays = List.filled_by(3, seed => {
+      json.decode<Replay>(
+        ann.post("/practice/replay?limit=2000", "\{{plans},\"seed\":{seed}}").body
+      )
+    })
+
+    sent = json.decode<Series>(ann.post("/practice/series", "\{{plans},\"matches\":3}").body)
+    expect sent.scores
+      == replays.map(it => Score { home_goals: it.goals(:home), away_goals: it.goals(:away) })
+    expect sent.home == added_up(replays, :home) and sent.away == added_up(replays, :away)
+  })
+}
+
 // two_worlds can't try these routes, since varying a whole plan is too much for it.
 test "a practice needs an account, and is the same whoever asks and whatever is saved"
     with scenarios {
-  route = each("/practice/replay", "/practice/commentary")
+  route = each("/practice/replay", "/practice/commentary", "/practice/series")
   with_server(() => {
     (ann, bo, path) = start_derby()
     body = "\{\"plan\":{plan_for("left shoots")}}"
@@ -553,7 +612,9 @@ test "a stand-in has what the team did on court" with scenarios {
     expect built.tackling == :firm and built.rotate_below == 60
 
     body = "\{\"plan\":{plan_for(one_two)},\"opponent\":{reply.json_at("plan")}}"
-    expect ann.post("/practice/replay", body).status() == 200
+    for route in ["/practice/replay", "/practice/series"] {
+      expect ann.post(route, body).status() == 200
+    }
   })
 }
 

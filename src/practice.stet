@@ -1,4 +1,5 @@
-// The route for trying a plan out. Nothing is saved, so nobody can scout a practice.
+// The routes for trying a plan out. Nothing is saved, so nobody can scout a practice.
+import error
 import json { Json }
 import server/http { Request, Response, SignedIn }
 import server/verbs { Verbs }
@@ -6,6 +7,7 @@ import ./game/commentary { Club }
 import ./game/engine
 import ./game/plan { Plan }
 import ./game/replay { Replay }
+import ./game/series { Series }
 import ./watching { ReplayPage, Wanted }
 
 pub fn add_routes(edit router: http.Router<Text>) {
@@ -14,6 +16,9 @@ pub fn add_routes(edit router: http.Router<Text>) {
 
   // allow(mass-assignment): the same.
   router.read("POST /practice/commentary", show_commentary)
+
+  // allow(mass-assignment): the same.
+  router.read("POST /practice/series", show_series)
 }
 
 // `plan` is at home. The opponent is the house, or the coach's own guess at a rival's plan.
@@ -34,4 +39,22 @@ fn show_replay(
 fn show_commentary(_: SignedIn<Text>, request: Request, practice: Practice) -> Response uses tasks {
   (home, away) = (Club { name: "Reds", place: 0 }, Club { name: "Blues", place: 1 })
   http.text(200, request.compute(() => commentary.tell(practice.play(), home, away)))
+}
+
+// That many practices, with seeds counting up from `seed`.
+data Practices is Json {
+  plan: Plan,
+  opponent: Plan? = none,
+  seed: u64 = 0,
+  matches: series.Length = 50,
+}
+
+fn show_series(_: SignedIn<Text>, request: Request, asked: Practices) -> Series uses tasks {
+  seeds = error.check_field(
+    "seed",
+    series.seeds_from(asked.seed, asked.matches),
+    "must leave a seed for each match, up to 18446744073709551615",
+  )
+
+  request.compute(() => series.play(asked.plan, asked.opponent else plan.house_plan(), seeds))
 }
