@@ -414,6 +414,24 @@ fn matches_played(coach: TestClient, path: Str) -> Int {
   coach.get("{path}/matches").body.count(`"goals"`) / 2
 }
 
+test "series that run at once around kick-off get their own answers, and the round is played"
+    with scenarios {
+  set_time_limit(5m)
+  with_server(() => {
+    (ann, bo, path) = start_derby()
+    asked = [(ann, `,"seed":1,"matches":3`), (ann, `,"seed":9,"matches":2`), (bo, `,"matches":3`)]
+    alone = asked.map(((coach, fields)) => house_series(coach, fields).body)
+    kick_off = time.parse(ann.get(path).text_at("next_round.kick_off")) else panic("it's a time")
+    wait(kick_off - Clock.now() - 1ms)
+    together = simulate(only: [], () => {
+      tasks.map_index(3, i => house_series(asked[i].0, asked[i].1).body)
+    })
+
+    wait(1s)
+    expect together == alone and matches_played(bo, path) == 1
+  })
+}
+
 test "a round is played each week at kick-off, and its replay keeps the laws" with scenarios {
   with_server(() => {
     (ann, bo, path) = start_derby()
@@ -889,6 +907,8 @@ test "the largest league plays a whole season, with new plans every week" with s
 
     coach = log_in("ann")
     expect coach.get("{team_path(coach, path)}/scouting").int_at("matches.size") == 22
+    stand_in = coach.get("{team_path(coach, path)}/stand-in")
+    expect stand_in.int_at("matches.size") == 22 and plan_in(stand_in).patterns.size == 12
     standings = coach.get("{path}/table")
     for place in 0..12 { expect standings.int_at("teams.{place}.played") == 22 }
   })

@@ -1,5 +1,5 @@
 // Runs the built server on real sockets and files: a match between the largest plans, which is
-// still there after a kill.
+// played while a coach runs the longest series, and is still there after a kill.
 import exec
 import json { Json }
 import settings
@@ -10,6 +10,8 @@ import web
 data Joined is Json { token: Text }
 data League is Json { id: Text, my_team: Text }
 data Report is Json { matches: List<Int>, patterns: List<json.RawJson> }
+data StandIn is Json { plan: json.RawJson }
+data Series is Json { scores: List<json.RawJson> }
 
 // Starts the server, and waits until it says that it's ready.
 fn start() -> exec.Child {
@@ -43,11 +45,24 @@ fn largest_plan() -> Text {
   "\{\"posts\":{posts},\"patterns\":[{patterns.join(",")}],\"press\":[{press}]}"
 }
 
+fn sign_up(url: Url, name: Str) -> web.Client {
+  var api = web.Client { site: web.site(url) }
+  body = json.object().put("name", name).put("password", "a long password").finish()
+  api.auth = web.bearer_from_secret(api.post_json<Joined>("/join", body).token, url)
+  api
+}
+
+fn play_longest_series(api: web.Client, opponent: Str) {
+  body: Text = "\{\"plan\":{largest_plan()},\"opponent\":{opponent},\"matches\":100}"
+  if api.post_json<Series>("/practice/series", body).scores.size != 100 {
+    panic("a series was cut short")
+  }
+}
+
 fn main() {
   url = settings.url("URL") else panic("URL isn't set")
-  var api = web.Client { site: web.site(url) }, server = start()
-  token = api.post_json<Joined>("/join", `{"name":"ann","password":"a long password"}`).token
-  api.auth = web.bearer_from_secret(copy token, url)
+  var server = start()
+  (api, rehearser) = (sign_up(url, "ann"), sign_up(url, "bo"))
 
   league = api.post_json<League>("/leagues", `{"name":"Winter break","team":"Simorgh"}`)
   _ = api.request("/leagues/{league.id}/plan", web.Request {
@@ -55,15 +70,23 @@ fn main() {
     body: :json(largest_plan()),
   })
 
-  season = json.object().put("first_kick_off", Clock.now() + 5s).finish()
+  kick_off = Clock.now() + 5s
+  season = json.object().put("first_kick_off", kick_off).finish()
   _ = api.post_json<League>("/leagues/{league.id}/season", season)
 
+  // Bo has eight series going at once, from just before kick-off until Ann has seen the result.
   scouting: Url = "/leagues/{league.id}/teams/{league.my_team}/scouting"
+  _ = tasks.sleep(kick_off - 1s - Clock.now())
   deadline = Clock.monotonic() + 60s
-  while api.get_json<Report>(scouting).matches.is_empty() {
-    if Clock.monotonic() > deadline { panic("the match wasn't played") }
-    _ = tasks.sleep(200ms)
-  }
+  _ = tasks.map_index(8, _ => {
+    while api.get_json<Report>(scouting).matches.is_empty() {
+      if Clock.monotonic() > deadline { panic("the match wasn't played") }
+      play_longest_series(rehearser, largest_plan())
+    }
+  })
+
+  stand_in = api.get_json<StandIn>("/leagues/{league.id}/teams/{league.my_team}/stand-in")
+  play_longest_series(api, stand_in.plan.text())
 
   if api.get_json<Report>(scouting).patterns.is_empty() { panic("no pattern was scouted") }
   replay: Url = "/leagues/{league.id}/matches/1/replay?limit=2000"
