@@ -69,15 +69,14 @@ pub fn stand_in_for(state: State, coach: Str, id: Str, team: Str, span: Span) ->
   seat = access.seat(state, coach, id)
   scouted = error.found(seat.league.teams.first_where(it => it.id == team))
   chosen = latest_matches(state.fixtures, id, team, span)
-  stand_in_of(scouted.name, chosen, films_of(state.replays, id, chosen))
-}
-
-fn stand_in_of(team_name: Str, chosen: [(Int, End)], films: [Film]) -> StandIn {
-  plan = stand_in.build(films) else fail error.conflict(
+  stand_in_of(scouted.name, chosen, films_of(state.replays, id, chosen)) else fail error.conflict(
     "Too little of this team's play has been seen to make a plan of.",
     code: "too_little_seen",
   )
+}
 
+fn stand_in_of(team_name: Str, chosen: [(Int, End)], films: [Film]) -> StandIn? {
+  plan = try stand_in.build(films)
   StandIn { team: team_name, matches: chosen.map(((number, _)) => number), plan }
 }
 

@@ -22,11 +22,11 @@ pub fn habits(films: [Film], kind: Kind) -> List<Habit> {
   tally(sightings(films, kind))
 }
 
-spec fn times_played(films: [Film], kind: Kind, steps: [Step]) -> Int {
+pub spec fn times_played(films: [Film], kind: Kind, steps: [Step]) -> Int {
   films.sum(film => times_in(film.replay.plays, film.end, kind, steps))
 }
 
-spec fn times_in(plays: [Play], end: End, kind: Kind, steps: [Step]) -> Int {
+pub spec fn times_in(plays: [Play], end: End, kind: Kind, steps: [Step]) -> Int {
   plays.count(
     play => play.attacking == end and play.kind == kind and steps_in(play.events) == steps
   )
@@ -147,11 +147,23 @@ pub type Notebook {
   cues: Map<Cue, Int>,
 }
 
+// How often the team has been seen to play these steps in this kind of play.
+pub spec fn Notebook.times(self, kind: Kind, steps: [Step]) -> Int {
+  times_seen(if kind == :pattern { @whole } else { @partial }, steps)
+}
+
 pub fn Notebook.new() -> Notebook {
   Notebook { whole: [], partial: [], passes: Map(), cues: Map() }
 }
 
 pub fn Notebook.watch(edit self, played: Replay, end: End) {
+  claim every steps: List<Step> {
+    @times(:pattern, steps)
+        == (old self).times(:pattern, steps) + times_in(played.plays, end, :pattern, steps)
+      and @times(:broken_off, steps)
+        == (old self).times(:broken_off, steps) + times_in(played.plays, end, :broken_off, steps)
+  }
+
   @whole.append(sightings_in(played.plays, end, :pattern))
   @partial.append(sightings_in(played.plays, end, :broken_off))
   count_lanes(edit @passes, played.plays, end)

@@ -11,6 +11,13 @@ const most_patterns = 12
 
 // The films are oldest first. Returns none if they show only counters, or nothing.
 pub fn build(films: [Film]) -> Plan? {
+  // It has only patterns that the team played whole in these films, and none has a name.
+  claim if result is some(built) {
+    every written in built.patterns {
+      scouting.times_played(films, :pattern, written.steps) >= 1 and written.name == ""
+    }
+  }
+
   habits = scouting.habits(films, :pattern)
   patterns = try Patterns.of(weighed(habits.first_items(most_patterns), ordinary_steps(films)))
   ordinary = patterns.filter(it => not it.counter).map(it => copy it.steps[..])
