@@ -2,6 +2,7 @@
 import error
 import json { Json }
 import server/http { Request, SignedIn }
+import server/private_rows
 import server/store
 import server/verbs { Verbs }
 import ./access
@@ -62,6 +63,9 @@ fn show_stand_in(
   team: Str,
   span: Span,
 ) -> StandIn {
+  // Not even the caller's own saved plan can change a stand-in.
+  claim never uses private_rows.read_as
+
   database.read(request, state => stand_in_for(state, caller.id, id, team, span))
 }
 
