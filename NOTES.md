@@ -1,7 +1,11 @@
 # Notes
 
 ## Open questions
-None.
+Should a coach see the names of a rival's patterns when she scouts her? The ticket for patterns'
+names asks for them in every scouting report, from the plan as it stands now, but that breaks rule 4.
+The rival's names are her private text. And a name that vanished would show, before kick-off, that
+she has dropped or changed that pattern. So rule 4 is kept, and **a report on another coach's team
+has no names.** Showing them would need the owner to change rule 4.
 
 ## Rules that must always hold
 1. Each pass is judged from where the defenders really stand at that moment.
@@ -21,6 +25,8 @@ None.
     were really played, and nobody's saved plan can change it.
 11. A stand-in is always a plan that a practice accepts, just as it's returned.
 12. Every number in a series is exactly what its single practices add up to.
+13. A pattern's name is shown only beside exactly the steps that it was given to.
+14. Patterns' names change no count, and the order of no list.
 
 ## Other rules
 Leagues
@@ -78,6 +84,16 @@ Matches
   by the pattern that was drawn, even if those steps are all of a shorter one. So rivals can tell
   that more was planned, though not what.
 - The pass that gets the ball to a pattern's starter counts in `lanes`, and not in the pattern.
+
+Patterns' names
+- An entry of `patterns` has the name, as it was typed, of the plan's first pattern that has exactly
+  those steps and a name that isn't empty. A name of only spaces isn't empty. With no such pattern
+  it has no `name` field, and an entry of `broken_off` never has one.
+- Each side of a series is named from the plan that it played with.
+- A coach's report on her own team is named from her plan as it stands now, whichever matches it
+  covers. A report on a team with no coach is named from the house plan, which is no secret.
+- A report on another coach's team has no names, even if she plays by the house plan, since they'd
+  show that she does.
 
 Stand-ins
 - The patterns are the first 12 in the scouting report, in its order, with empty names. If none of
