@@ -10,7 +10,8 @@ import server/scenarios {
 }
 import server/two_worlds
 import ./game/court { zone }
-import ./game/pattern { Pattern, Steps, steps }
+import ./game/naming { plan_naming }
+import ./game/pattern { Label, Pattern, Steps, steps }
 import ./game/plan { Plan, Post, Posts, Trigger, house_plan, random_plan }
 import ./game/referee
 import ./game/replay { End, Replay }
@@ -251,7 +252,8 @@ test "a series gives each score, and both sides' totals" with scenarios {
     expect scores.map(it => (it.home_goals, it.away_goals)) == [(4, 5), (4, 4), (4, 4)]
     expect (won, drawn, lost) == (0, 2, 1)
     expect (home.goals, home.shots, home.fouls, home.sent_off) == (12, 173, 18, 1)
-    expect home.patterns[0] == Habit { steps: steps(fast_break), times: 117, goals: 6 }
+    expect home.patterns[0]
+      == Habit { name: "Break", steps: steps(fast_break), times: 117, goals: 6 }
     expect home.presses == [Pressing { on: :back_pass, times: 10 }]
     expect (away.goals, away.shots, away.fouls, away.sent_off) == (13, 152, 20, 1)
     expect away.presses.sum(it => it.times) == 14
@@ -283,7 +285,8 @@ test "a series has 1 to 100 matches, and a seed for each" with scenarios {
 test "a series adds up the practices with the same plans and seeds" with scenarios {
   with_server(() => {
     ann = sign_up("ann")
-    plans = "\"plan\":{json.encode(random_plan(1))},\"opponent\":{json.encode(random_plan(2))}"
+    (ours, theirs) = (random_plan(1), random_plan(2))
+    plans = "\"plan\":{json.encode(ours)},\"opponent\":{json.encode(theirs)}"
     replays = List.filled_by(3, seed => {
       json.decode<Replay>(
         ann.post("/practice/replay?limit=2000", "\{{plans},\"seed\":{seed}}").body
@@ -293,7 +296,70 @@ test "a series adds up the practices with the same plans and seeds" with scenari
     sent = json.decode<Series>(ann.post("/practice/series", "\{{plans},\"matches\":3}").body)
     expect sent.scores
       == replays.map(it => Score { home_goals: it.goals(:home), away_goals: it.goals(:away) })
-    expect sent.home == added_up(replays, :home) and sent.away == added_up(replays, :away)
+    expect sent.home == added_up(replays, :home, ours)
+    expect sent.away == added_up(replays, :away, theirs)
+  })
+}
+
+fn names_and_times(habits: [Habit]) -> List<(Label?, Int)> { habits.map(it => (it.name, it.times)) }
+
+test "a series names both sides' patterns, even the house's" with scenarios {
+  with_server(() => {
+    sent = json.decode<Series>(house_series(sign_up("ann"), `,"seed":7,"matches":3`).body)
+    expect names_and_times(sent.home.patterns)
+      == [("Break", 117), ("Into the pivot", 19), ("Down the line", 16), ("Lay-off", 7)]
+    expect names_and_times(sent.away.patterns)
+      == [("Break", 93), ("Into the pivot", 33), ("Down the line", 7), ("Lay-off", 5)]
+  })
+}
+
+fn series_against_house(coach: TestClient, plan: Plan) -> Reply {
+  coach.post("/practice/series", "\{\"plan\":{json.encode(plan)},\"seed\":1,\"matches\":5}")
+}
+
+// The fast break is here three times, and only the second is a counter.
+fn plan_with_repeats() -> Plan {
+  Plan {
+    ..house_plan(),
+    patterns: [
+      Pattern { name: "پرواز", steps: Steps(steps(secret)) },
+      Pattern { steps: Steps(steps(wing_run)) },
+      Pattern { steps: Steps(steps(fast_break)) },
+      Pattern { name: "Quick", counter: true, steps: Steps(steps(fast_break)) },
+      Pattern { name: "Slow", steps: Steps(steps(fast_break)) },
+    ],
+  }
+}
+
+test "patterns with the same steps share an entry, and an unnamed one has no name field"
+    with scenarios {
+  with_server(() => {
+    reply = series_against_house(sign_up("ann"), plan_with_repeats())
+    habits = json.decode<Series>(reply.body).home.patterns
+    expect habits.map(it => it.steps) == [steps(fast_break), steps(wing_run), steps(secret)]
+    expect names_and_times(habits) == [("Quick", 210), (none, 46), ("پرواز", 29)]
+    expect not reply.json_at("home.patterns.1").contains("name")
+  })
+}
+
+test "each side of a series is named from its own plan" with scenarios {
+  with_server(() => {
+    fields = ",\"opponent\":{json.encode(plan_with_repeats())},\"seed\":1,\"matches\":5"
+    Series { home, away, .. } = json.decode<Series>(house_series(sign_up("ann"), fields).body)
+    expect home.patterns.first_where(it => it.steps == steps(fast_break))?.name == "Break"
+    expect away.patterns.first_where(it => it.steps == steps(fast_break))?.name == "Quick"
+  })
+}
+
+test "a try that's broken off has no name, even if its steps are all of a named pattern"
+    with scenarios {
+  with_server(() => {
+    short = "pivot runs to c7,left passes to pivot"
+    reply = series_against_house(sign_up("ann"), plan_naming([("Short", short), ("Long", secret)]))
+    home = json.decode<Series>(reply.body).home
+    expect names_and_times(home.patterns) == [("Short", 195), ("Long", 150)]
+    expect home.broken_off.first_where(it => it.steps == steps(short))?.times == 53
+    expect not reply.json_at("home.broken_off").contains("name")
   })
 }
 
@@ -563,6 +629,7 @@ data Counts is Json {
 
 const secret = "pivot runs to c7,left passes to pivot,pivot shoots"
 const fast_break = "pivot carries to c6,pivot shoots"
+const wing_run = "right carries to e6,right shoots"
 
 fn simorghs_plan() -> Plan {
   house = house_plan()
@@ -641,7 +708,7 @@ test "a new plan changes a stand-in only once it has been played" with scenarios
     (ann, path, stand_in) = start_simorgh()
     wait(2m)
     before = ann.get(stand_in)
-    solo = Steps(steps("right carries to e6,right shoots"))
+    solo = Steps(steps(wing_run))
     new = Plan { ..simorghs_plan(), patterns: [Pattern { steps: solo }], press: [] }
     expect ann.put("{path}/plan", json.encode(new)).status() == 204
     expect before.status() == 200 and ann.get(stand_in).body == before.body

@@ -1,6 +1,6 @@
 import random
 import ./court { all_zones, zone }
-import ./pattern { Step, Steps, Weight }
+import ./pattern { Label, Step, Steps, Weight }
 
 fn house_plan_with(old_text: Str, new_text: Str) -> Plan {
   json.decode_strict<Plan>(json.encode(house_plan()).replace(old_text, new_text))
@@ -67,12 +67,16 @@ pub fn random_plan(seed: u64) -> Plan {
     press.push(Trigger { on, up_to_row, cut: Role.all.get(dice.below(7)) })
   }
 
+  (tackling, rotate_below) = (Tackling.all[dice.below(3)], Percent(dice.below(101)))
+  names: List<Label> = ["", "", "Lay-off", "Break", "پرواز", "Wing"]
+  for edit written in patterns { written.name = names[dice.below(6)] }
+
   Plan {
     posts: Posts { fixo: posts[0], left: posts[1], right: posts[2], pivot: posts[3] },
     patterns: Patterns(patterns),
     press: Triggers(press),
-    tackling: Tackling.all[dice.below(3)],
-    rotate_below: Percent(dice.below(101)),
+    tackling,
+    rotate_below,
   }
 }
 

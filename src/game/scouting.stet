@@ -1,13 +1,14 @@
-// A team's habits, counted from replays. No plan comes in here, so a report can't show one.
+// A team's habits, counted from replays. No plan comes in here, so a count can't show one.
 import ./court { Zone }
-import ./pattern { Step }
+import ./pattern { Label, Step }
 import ./plan { Cue }
 import ./replay { End, Kind, Play, Replay, steps_in }
 
 // A match, and which end the scouted team played at.
 pub data Film { end: End, replay: Replay }
 
-pub data Habit { steps: List<Step>, times: Int, goals: Int }
+// A habit is counted without a name. Only `naming.named` gives it one.
+pub data Habit { name: Label? = none, steps: List<Step>, times: Int, goals: Int }
 
 // The sequences of steps that the team played in this kind of play, commonest first.
 pub fn habits(films: [Film], kind: Kind) -> List<Habit> {

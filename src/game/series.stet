@@ -1,6 +1,7 @@
 // Plays the same two plans on a run of seeds, and adds the matches up.
 import json { Json }
 import ./engine
+import ./naming
 import ./pattern { Step }
 import ./plan { Plan }
 import ./replay { Action, End, Kind, Play, Replay }
@@ -69,8 +70,8 @@ pub fn play(home: Plan, away: Plan, seeds: [u64]) -> Series {
     won: scores.count(score => score.home_goals > score.away_goals),
     drawn: scores.count(score => score.home_goals == score.away_goals),
     lost: scores.count(score => score.home_goals < score.away_goals),
-    home: ours.totals(goals: scores.sum(score => score.home_goals)),
-    away: theirs.totals(goals: scores.sum(score => score.away_goals)),
+    home: ours.totals(home, goals: scores.sum(score => score.home_goals)),
+    away: theirs.totals(away, goals: scores.sum(score => score.away_goals)),
     scores,
   }
 }
@@ -159,13 +160,13 @@ fn is_sending_off(action: Action) -> Bool {
   action is :foul(foul) and foul.card is some(:second_yellow | :red)
 }
 
-fn Counter.totals(self, goals: Int) -> Totals {
+fn Counter.totals(self, plan: Plan, goals: Int) -> Totals {
   Totals {
     goals,
     shots: @shots,
     fouls: @fouls,
     sent_off: @sent_off,
-    patterns: @notebook.patterns(),
+    patterns: naming.named(@notebook.patterns(), plan),
     broken_off: @notebook.broken_off(),
     lanes: @notebook.lanes(),
     presses: @notebook.presses(),

@@ -1,3 +1,4 @@
+import ./naming { slowly_named }
 import ./plan { random_plan }
 import ./scouting { Film }
 import ./tackling { Card }
@@ -7,7 +8,7 @@ expect seeds_from(u64.max_value() - 99, 100)?.last() == u64.max_value()
 expect seeds_from(u64.max_value() - 98, 100) is none
 
 // Adds up one side's part in some single matches, with every replay at hand.
-pub fn added_up(replays: [Replay], end: End) -> Totals {
+pub fn added_up(replays: [Replay], end: End, plan: Plan) -> Totals {
   films = replays.map(replay => Film { end, replay })
   var outcomes = List<Text>(), cards = List<Card?>()
   for play in replays.flat_map(it => it.plays) {
@@ -22,7 +23,7 @@ pub fn added_up(replays: [Replay], end: End) -> Totals {
     shots: outcomes.size,
     fouls: cards.size,
     sent_off: cards.count(it => it is not none and it != :yellow),
-    patterns: scouting.habits(films, :pattern),
+    patterns: slowly_named(scouting.habits(films, :pattern), plan),
     broken_off: scouting.habits(films, :broken_off),
     lanes: scouting.lanes(films),
     presses: scouting.presses(films),
@@ -39,7 +40,7 @@ test "a series is its single matches added up" (ours: u64, theirs: u64, seeds: [
     won: margins.count(it => it == 1),
     drawn: margins.count(it => it == 0),
     lost: margins.count(it => it == -1),
-    home: added_up(replays, :home),
-    away: added_up(replays, :away),
+    home: added_up(replays, :home, home),
+    away: added_up(replays, :away, away),
   }
 }
