@@ -29,6 +29,12 @@ pub fn own_plan(state: State, caller: SignedIn<Text>, league_id: Str) -> Plan {
   plan_of(state, caller.id, league_id)
 }
 
+// The team's plan, unless it's a rival's. A rival who has written none still keeps that to herself.
+pub fn known_plan(state: State, caller: SignedIn<Text>, league_id: Str, team: Team) -> Plan? {
+  coach = team.coach else return plan.house_plan()
+  if coach == caller.id { own_plan(state, caller, league_id) } else { none }
+}
+
 // Only the season may call this, as package.stet says, and it gives the plan only to the engine.
 pub fn plan_for_match(state: State, league_id: Str, team: Team) -> Plan {
   plan_of(state, team.coach else return plan.house_plan(), league_id)

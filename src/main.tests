@@ -731,6 +731,95 @@ test "a new plan changes a stand-in only once it has been played" with scenarios
   })
 }
 
+fn name_in(report: Reply, script: Str) -> Label? {
+  habits = json.decode<Counts>(report.body).patterns
+  (habits.first_where(it => it.steps == steps(script)) else panic("it was played")).name
+}
+
+fn save_names(coach: TestClient, path: Str, written: [(Label, Str)]) {
+  expect coach.put("{path}/plan", json.encode(plan_naming(written))).status() == 204
+}
+
+test "a coach's report on her own team is named from her plan as it stands now" with scenarios {
+  query = each("", "?last=1")
+  with_server(() => {
+    (ann, path, _) = start_simorgh()
+    save_names(ann, path, [("پرواز", secret), ("Wing", wing_run)])
+    wait(2m)
+    scouting = "{team_path(ann, path)}/scouting{query}"
+    before = ann.get(scouting)
+    expect before.int_at("patterns.size") == 2
+    expect name_in(before, secret) == "پرواز" and name_in(before, wing_run) == "Wing"
+
+    save_names(ann, path, [("Right wing", wing_run)])
+    renamed = before.body.replace(`"name":"پرواز",`, "").replace(`"Wing"`, `"Right wing"`)
+    expect ann.get(scouting).body == renamed
+    kill()
+    start([])
+    expect ann.get(scouting).body == renamed
+  })
+}
+
+test "a report takes no name from another league, or for steps that were changed or broken off"
+    with scenarios {
+  with_server(() => {
+    (ann, path, _) = start_simorgh()
+    wait(2m)
+    short = "pivot runs to c7,left passes to pivot"
+    save_names(ann, path, [("Secret", secret.replace("c7", "b7")), ("Short", short)])
+    save_names(ann, path_of(found_league(ann)), [("Elsewhere", secret)])
+
+    report = ann.get("{team_path(ann, path)}/scouting")
+    expect json.decode<Counts>(report.body).broken_off.any(it => it.steps == steps(short))
+    expect report.int_at("patterns.size") == 2 and not report.body.contains(`"name"`)
+  })
+}
+
+test "a rival's report has no names, so it can't show what has been renamed or dropped"
+    with scenarios {
+  with_server(() => {
+    (ann, bo, path) = start_derby()
+    for coach in [ann, bo] {
+      save_names(coach, path, [("Secret", secret), ("Wing", wing_run)])
+    }
+
+    wait(2m)
+    scouting = "{team_path(ann, path)}/scouting"
+    before = bo.get(scouting).body
+    own = ann.get(scouting)
+    expect name_in(own, secret) == "Secret"
+    expect before == own.body.replace(`"name":"Secret",`, "").replace(`"name":"Wing",`, "")
+
+    save_names(ann, path, [("Right wing", wing_run)])
+    expect bo.get(scouting).body == before
+  })
+}
+
+test "the house's names show for my own team or one with no coach, and not for a rival's"
+    with scenarios {
+  with_server(() => {
+    (ann, bo, path) = start_derby()
+    wait(2m)
+    team = team_path(ann, path)
+    expect name_in(ann.get("{team}/scouting"), fast_break) == "Break"
+    expect not bo.get("{team}/scouting").body.contains(`"name"`)
+
+    save_names(ann, path, [("Secret", fast_break)])
+    expect ann.delete(team).status() == 204
+    expect name_in(bo.get("{team}/scouting"), fast_break) == "Break"
+  })
+}
+
+test "a report on the house has the house's names, and not mine" with scenarios {
+  with_server(() => {
+    (ann, path, _) = start_simorgh()
+    save_names(ann, path, [("Mine", fast_break)])
+    wait(2m)
+    house = "{path}/teams/{ann.get(path).text_at("teams.1.id")}"
+    expect name_in(ann.get("{house}/scouting"), fast_break) == "Break"
+  })
+}
+
 test "while a round is overdue, nobody changes her plan or leaves" with scenarios {
   with_server(() => {
     (ann, bo, path) = start_derby()

@@ -156,7 +156,7 @@ pub fn get_scouting(
     caller,
     asked.id,
     change,
-    it => reports.report_for(it, caller.id, asked.id, asked.team, asked.span),
+    it => reports.report_for(it, caller, asked.id, asked.team, asked.span),
   )
 }
 

@@ -6,6 +6,7 @@ import server/private_rows
 import server/store
 import server/verbs { Verbs }
 import ./access
+import ./game/naming
 import ./game/plan { Plan }
 import ./game/replay { End, Replay }
 import ./game/scouting { Film, Habit, Lane, Pressing }
@@ -33,21 +34,23 @@ pub data Report is Json {
 }
 
 fn scout(caller: SignedIn<Text>, request: Request, id: Str, team: Str, span: Span) -> Report {
-  database.read(request, state => report_for(state, caller.id, id, team, span))
+  database.read(request, state => report_for(state, caller, id, team, span))
 }
 
-pub fn report_for(state: State, coach: Str, id: Str, team: Str, span: Span) -> Report {
-  seat = access.seat(state, coach, id)
+pub fn report_for(state: State, caller: SignedIn<Text>, id: Str, team: Str, span: Span) -> Report {
+  seat = access.seat(state, caller.id, id)
   scouted = error.found(seat.league.teams.first_where(it => it.id == team))
   chosen = latest_matches(state.fixtures, id, team, span)
-  report(scouted.name, chosen, films_of(state.replays, id, chosen))
+  known = access.known_plan(state, caller, id, scouted)
+  report(scouted.name, chosen, films_of(state.replays, id, chosen), known)
 }
 
-fn report(team_name: Str, chosen: [(Int, End)], films: [Film]) -> Report {
+fn report(team_name: Str, chosen: [(Int, End)], films: [Film], known: Plan?) -> Report {
+  habits = scouting.habits(films, :pattern)
   Report {
     team: team_name,
     matches: chosen.map(((number, _)) => number),
-    patterns: scouting.habits(films, :pattern),
+    patterns: if known is some(plan) { naming.named(habits, plan) } else { habits },
     broken_off: scouting.habits(films, :broken_off),
     lanes: scouting.lanes(films),
     presses: scouting.presses(films),
