@@ -46,6 +46,13 @@ pub fn report_for(state: State, caller: SignedIn<Text>, id: Str, team: Str, span
 }
 
 fn report(team_name: Str, chosen: [(Int, End)], films: [Film], known: Plan?) -> Report {
+  claim naming.differ_only_in_names(result.patterns, scouting.habits(films, :pattern))
+  claim every habit in result.patterns {
+    if known is some(plan) { naming.has_right_name(habit, plan) } else { habit.name is none }
+  }
+
+  claim every habit in result.broken_off { habit.name is none }
+
   habits = scouting.habits(films, :pattern)
   Report {
     team: team_name,

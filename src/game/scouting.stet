@@ -13,7 +13,9 @@ pub data Habit { name: Label? = none, steps: List<Step>, times: Int, goals: Int 
 // The sequences of steps that the team played in this kind of play, commonest first.
 pub fn habits(films: [Film], kind: Kind) -> List<Habit> {
   claim every habit in result {
-    habit.times >= 1 and habit.times == times_played(films, kind, habit.steps)
+    habit.times >= 1
+      and habit.times == times_played(films, kind, habit.steps)
+      and habit.name is none
   }
 
   claim every steps: List<Step> {
@@ -65,7 +67,7 @@ fn sightings_in(plays: [Play], end: End, kind: Kind) -> List<Sighting> {
 
 fn tally(seen: [Sighting]) -> List<Habit> {
   claim every habit in result {
-    habit.times >= 1 and habit.times == times_seen(seen, habit.steps)
+    habit.times >= 1 and habit.times == times_seen(seen, habit.steps) and habit.name is none
   }
 
   claim every steps: List<Step> {

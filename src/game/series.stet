@@ -54,6 +54,7 @@ pub fn play(home: Plan, away: Plan, seeds: [u64]) -> Series {
   claim result.home.goals == result.scores.sum(it => it.home_goals)
     and result.away.goals == result.scores.sum(it => it.away_goals)
   claim adds_up(result.home, singles, :home) and adds_up(result.away, singles, :away)
+  claim is_named_from(result.home, home) and is_named_from(result.away, away)
 
   var scores = List<Score>(), ours = Counter(), theirs = Counter()
   for done, seed in seeds {
@@ -82,6 +83,11 @@ spec fn adds_up(totals: Totals, singles: [Replay], end: End) -> Bool {
     and totals.sent_off == singles.sum(it => dismissals_of(end, it.plays))
     and lists_exactly(totals.patterns, singles, end, :pattern)
     and lists_exactly(totals.broken_off, singles, end, :broken_off)
+}
+
+spec fn is_named_from(totals: Totals, plan: Plan) -> Bool {
+  totals.patterns.all(habit => naming.has_right_name(habit, plan))
+    and totals.broken_off.all(habit => habit.name is none)
 }
 
 // Each sequence that was played is there once, with its exact count, and no other is.
