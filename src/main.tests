@@ -17,7 +17,7 @@ import ./game/referee
 import ./game/replay { End, Replay }
 import ./game/scouting { Film, Habit, Lane, Pressing }
 import ./game/series { Score, Series, added_up }
-import ./league { Name }
+import ./league { Name, Result, Round }
 
 fn with_server(scenario: fn()) { scenarios.run(main, scenario) }
 
@@ -517,6 +517,71 @@ test "a round is played each week at kick-off, and its replay keeps the laws" wi
     expect matches_played(bo, path) == 2 and not ann.get(path).contains("next_round")
     expect replay_of(ann, path, 1) == played
     expect ann.get("{path}/table").int_at("teams.0.played") == 2
+  })
+}
+
+// A pass as an earlier build judged it, with chances that add up to 147.
+const old_replay = `
+  {"plays":[{"attacking":"home","kind":"pattern","events":[{"second":2088,
+  "action":{"type":"pass","from":"pivot","to":"fixo","threats":[
+  {"shirt":2,"cover":"in_lane","chance":53},{"shirt":3,"cover":"in_lane","chance":41},
+  {"shirt":4,"cover":"on_ball","chance":6},{"shirt":5,"cover":"in_lane","chance":41}],
+  "stray_chance":6,"roll":40,"outcome":"intercepted","taken_by":2},
+  "positions":{"attack":{"allowed":5,"players":[
+  {"shirt":1,"role":"keeper","zone":"c1","energy":100,"form":100},
+  {"shirt":3,"role":"left","zone":"a4","energy":85,"form":92},
+  {"shirt":6,"role":"fixo","zone":"c3","energy":95,"form":77},
+  {"shirt":8,"role":"right","zone":"e4","energy":90,"form":95},
+  {"shirt":9,"role":"pivot","zone":"c6","energy":92,"form":76}]},
+  "defence":{"allowed":5,"players":[
+  {"shirt":1,"role":"keeper","zone":"c8","energy":100,"form":100},
+  {"shirt":2,"role":"fixo","zone":"c5","energy":83,"form":71},
+  {"shirt":3,"role":"left","zone":"c5","energy":66,"form":63},
+  {"shirt":4,"role":"right","zone":"c6","energy":68,"form":84},
+  {"shirt":5,"role":"pivot","zone":"c5","energy":66,"form":63}]}}}]}]}
+  `
+
+// Stops the server until after the derby's kick-off, and saves this as its goalless first match.
+fn save_old_match(id: Str, played: Replay) {
+  kill()
+  wait(2m)
+  with saved_state.Store = saved_state_disk.open_in(database, "data") {
+    database.change(rules.no_caller(), (state, _) => {
+      Round { kick_off, .. } = state.leagues.get(id)?.next_round() else panic("it has started")
+      _ = state.fixtures.update((id, 1), fixture => {
+        fixture.result = Result { kick_off, home_goals: 0, away_goals: 0 }
+      })
+
+      state.replays.insert((id, 1), played)
+      _ = state.leagues.update(id, league => {
+        league.phase = :playing(Round { number: 2, kick_off: kick_off + day * 7 })
+      })
+    })
+
+    database.close()
+  }
+
+  start([])
+}
+
+test "a saved match keeps its old numbers, even if they add up to more than 100" with scenarios {
+  with_server(() => {
+    (ann, bo, path) = start_derby()
+    old_match = json.decode<Replay>(old_replay)
+    save_old_match(ann.get(path).text_at("id"), old_match)
+
+    expect replay_of(bo, path, 1) == old_match
+    expect bo.get("{path}/matches/1/commentary").body
+      .lines()
+      .has(
+        "34:48 Jaleh (9) at c6 looks for Fereshteh (6) at c3 through traffic (100% risk), "
+          + "and Laleh (2) cuts it out."
+      )
+
+    expect bo.get("{path}/table").int_at("teams.0.drawn") == 1
+    report = bo.get("{team_path(ann, path)}/scouting")
+    expect report.json_at("patterns.0.steps") == `["pivot passes to fixo"]`
+    expect report.int_at("patterns.0.times") == 1
   })
 }
 
