@@ -1,4 +1,5 @@
 import ./court { zone }
+import ./passing { Threat }
 import ./pattern { steps }
 import ./plan { Post, Posts, Tackling, house_plan, random_plan }
 import ./referee
@@ -164,6 +165,60 @@ test "a team that keeps the ball is chased, wherever it stands and whoever it pl
   (ours, theirs) =
     (Plan { ..playing_only(script), posts: random_plan(home).posts }, random_plan(away))
   referee.audit(play(ours, theirs, home), ours, theirs)
+}
+
+// Crowded lanes
+
+fn pressing_on_turnovers() -> Plan {
+  Plan { ..house_plan(), press: [Trigger { on: :turnover, cut: :pivot }] }
+}
+
+// The pass or the shot at this second, when the house plays that plan.
+fn kick_at(second: Int, seed: u64) -> Action {
+  events = events_of(play(house_plan(), pressing_on_turnovers(), seed))
+  kick = events.first_where(it => it.second == second and it.action is :pass(_) | :shot(_))
+  kick?.action else panic("the ball was kicked then")
+}
+
+fn chances(threats: [Threat]) -> List<(Int, Int)> {
+  threats.map(threat => (Int(threat.shirt), Int(threat.chance)))
+}
+
+test "defenders who crowd a pass share the hundred rolls" {
+  :pass(pass) = kick_at(2088, seed: 2) else panic("it's a pass")
+  expect chances(pass.threats) == [(2, 38), (3, 29), (4, 4), (5, 29)]
+  expect pass.stray_chance == 0 and pass.roll == 0 and pass.taken_by == 2
+}
+
+test "so do those who crowd a shot, and the last of them can block it" {
+  :shot(shot) = kick_at(1470, seed: 10) else panic("it's a shot")
+  expect chances(shot.threats) == [(2, 31), (4, 25), (7, 23), (9, 21)]
+  expect shot.goal_chance == 0 and shot.roll == 87 and shot.taken_by == 9
+}
+
+test "a pass goes astray only on the rolls that the defenders leave" {
+  :pass(pass) = kick_at(1062, seed: 8) else panic("it's a pass")
+  expect chances(pass.threats) == [(3, 44), (4, 48), (5, 5)]
+  expect pass.stray_chance == 3 and pass.roll == 42 and pass.taken_by == 3
+}
+
+fn has_false_chance(event: Event) -> Bool {
+  (threats, other) = match event.action {
+    :pass(pass) => (pass.threats, pass.stray_chance)
+    :shot(shot) => (shot.threats, shot.goal_chance)
+    else => return false
+  }
+
+  threats.sum(it => Int(it.chance)) + other > 100 or threats.any(it => it.chance == 0)
+}
+
+test "against a press, no kick's chances add up to more than 100, and no defender's is 0" {
+  set_time_limit(120s)
+  false_chances = total_of(house_plan(), pressing_on_turnovers(), played => {
+    events_of(played).count(has_false_chance)
+  })
+
+  expect false_chances == 0
 }
 
 // Scenes
