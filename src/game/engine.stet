@@ -584,6 +584,7 @@ fn Match.roll(edit self) -> Roll { Roll(@dice.below(100)) }
 fn Match.note(edit self, take action: Action) {
   proved require @is_on_time()
   proved require action is not :pass(_)
+  proved require if action is :shot(shot) { shooting.is_fair(shot) }
   claim @has_recorded(old self, replay.step_shown(action))
 
   event = Event { second: @clock, action, positions: @positions() }

@@ -72,8 +72,7 @@ spec fn are_the_threats(found: [Threat], ball: Zone, target: Zone, defenders: [S
 
 // The defender whose share of the rolls this one falls in.
 pub fn taker(found: [Threat], roll: Roll) -> Shirt? {
-  claim (result is not none) == (roll < found.sum(threat => threat.chance))
-  claim if result is some(shirt) { found.any(threat => threat.shirt == shirt) }
+  claim is_taker(result, found, roll)
 
   var left: Int = roll
   for threat in found {
@@ -82,6 +81,24 @@ pub fn taker(found: [Threat], roll: Roll) -> Shirt? {
   }
 
   none
+}
+
+// The lowest rolls go to the threats in order, as many to each as her chance, and they get no
+// others.
+pub spec fn is_taker(taken_by: Shirt?, found: [Threat], roll: Int) -> Bool {
+  (taken_by is not none) == (roll < rolls_of(found))
+    and (if taken_by is some(shirt) { found.any(threat => threat.shirt == shirt) })
+    and (every i in 0..found.size {
+      if 0 <= roll - rolls_of(found[..i]) < found[i].chance { taken_by == found[i].shirt }
+    })
+}
+
+pub spec fn rolls_of(found: [Threat]) -> Int { found.sum(threat => threat.chance) }
+
+// Every threat has a roll, and the dice have all the rolls that they and this other chance are
+// shown.
+pub spec fn fit_the_dice(found: [Threat], other_chance: Int) -> Bool {
+  (every threat in found { threat.chance >= 1 }) and rolls_of(found) + other_chance <= 100
 }
 
 pub fn judge(passer: Seen, receiver: Seen, defenders: [Seen], roll: Roll) -> Pass {
@@ -111,13 +128,13 @@ pub fn judge(passer: Seen, receiver: Seen, defenders: [Seen], roll: Roll) -> Pas
   }
 }
 
-// The pass was judged from these defenders: its threats are theirs, and its outcome follows from
-// those threats and its roll.
+// The pass was judged from these defenders: its threats are theirs, and each outcome comes on just
+// as many rolls as its chance says.
 pub spec fn is_fair(pass: Pass, ball: Zone, target: Zone, defenders: [Seen]) -> Bool {
-  danger = pass.threats.sum(threat => threat.chance)
+  danger = rolls_of(pass.threats)
   are_the_threats(pass.threats, ball, target, defenders)
+    and fit_the_dice(pass.threats, pass.stray_chance)
+    and is_taker(pass.taken_by, pass.threats, pass.roll)
     and (pass.outcome == :intercepted) == (pass.roll < danger)
     and (pass.outcome == :completed) == (pass.roll >= danger + pass.stray_chance)
-    and (pass.outcome == :intercepted) == (pass.taken_by is not none)
-    and (if pass.taken_by is some(shirt) { pass.threats.any(threat => threat.shirt == shirt) })
 }

@@ -1,3 +1,4 @@
+import random
 import ./positions { fresh }
 
 // How many of the hundred rolls end this way, for a pass from c2 to c6.
@@ -31,4 +32,36 @@ test "each defender has her own share of the rolls, and a wall stops everything"
   rolls: List<Roll> = [0, 44, 45, 92, 93, 99]
   expect rolls.map(roll => judge(passer, receiver, wall, roll).taken_by else 0)
     == [6, 6, 2, 2, 8, 8]
+}
+
+// Someone in this zone, with any shirt and in any form.
+pub fn anyone_at(zone: Zone, edit dice: random.Rng) -> Seen {
+  Seen { ..fresh(Shirt(dice.between(1, 9)), :pivot, "{zone}"), form: Percent(dice.between(0, 100)) }
+}
+
+// Up to five defenders, who all cover this lane.
+pub fn crowd(ball: Zone, target: Zone, edit dice: random.Rng) -> List<Seen> {
+  spots = court.all_zones().filter(spot => court.cover(ball, target, spot) is not none)
+  shirts: List<Shirt> = [1, 2, 3, 4, 5, 6, 7, 8, 9]
+  dice.sample(shirts, dice.between(0, 5)).sorted().map(shirt => {
+    Seen { ..anyone_at(spots[dice.below(spots.size)], edit dice), shirt }
+  })
+}
+
+test "each chance at a pass is the number of rolls on which it happens" (
+  ball: Zone,
+  target: Zone,
+  seed: u64,
+) {
+  var dice = random.new(seed)
+  (passer, receiver) = (anyone_at(ball, edit dice), anyone_at(target, edit dice))
+  defenders = crowd(ball, target, edit dice)
+  passes = List.filled_by(100, roll => judge(passer, receiver, defenders, Roll(roll)))
+  Pass { threats: shown, stray_chance, .. } = passes[0]
+  expect passes.all(pass => pass.threats == shown and pass.stray_chance == stray_chance)
+  expect shown.map(it => it.shirt) == defenders.map(it => it.shirt)
+  expect passes.count(pass => pass.outcome == :stray) == stray_chance
+  for threat in shown {
+    expect 1 <= threat.chance == passes.count(pass => pass.taken_by == threat.shirt)
+  }
 }

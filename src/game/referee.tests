@@ -147,7 +147,7 @@ fn in_role(side: Side, role: Role) -> Seen {
 // Each defender's chance goes by how she stands to the lane, and by her tackling against the
 // kicker's rating, each in her present form.
 fn threats_to(kicker: Seen, rating: Int, target: Zone, defenders: [Seen]) -> List<Threat> {
-  defenders.filter_map(defender => {
+  alone = defenders.filter_map(defender => {
     cover = try measured_cover(kicker.zone, target, defender.zone)
     usual = match cover {
       :in_lane => 45
@@ -160,6 +160,19 @@ fn threats_to(kicker: Seen, rating: Int, target: Zone, defenders: [Seen]) -> Lis
     chance = Percent(min(usual * hers / (50 + rating * kicker.form / 100), 100))
     Threat { shirt: defender.shirt, cover, chance }
   })
+
+  shared(alone)
+}
+
+// If the chances add up to more than 100, each defender gets her share of 100, rounded down. The
+// rolls left over go one each in the order listed, but first to anyone who has none.
+fn shared(alone: [Threat]) -> List<Threat> {
+  total = takers(alone).size
+  if total <= 100 { return copy alone }
+  shares = alone.map(it => Threat { ..it, chance: Percent(100 * it.chance / total) })
+  queue = shares.filter(it => it.chance == 0) + shares.filter(it => it.chance > 0)
+  lucky = queue[..100 - takers(shares).size]
+  shares.map(it => Threat { ..it, chance: Percent(it.chance + if lucky.has(it) { 1 } else { 0 }) })
 }
 
 // Who takes the ball on each roll, from 0.
@@ -174,6 +187,7 @@ fn check_pass(event: Event) {
   expect pass.threats
     == threats_to(passer, ratings(passer.shirt).passing, zone_of(attack, pass.to), defence.players)
   expect pass.taken_by == takers(pass.threats).get(pass.roll)
+  expect takers(pass.threats).size + pass.stray_chance <= 100
 }
 
 // The keeper doesn't block, and nobody blocks a penalty or a ten-metre kick.
@@ -186,7 +200,7 @@ fn check_shot(event: Event) {
 
   expect shot.threats == threats_to(shooter, ratings(shooter.shirt).shooting, zone("c8"), blockers)
   blocks = takers(shot.threats)
-  expect shot.taken_by == blocks.get(shot.roll)
+  expect shot.taken_by == blocks.get(shot.roll) and blocks.size + shot.goal_chance <= 100
   expect (shot.outcome == :blocked) == (shot.roll < blocks.size)
   expect (shot.outcome == :goal) == (blocks.size <= shot.roll < blocks.size + shot.goal_chance)
 }

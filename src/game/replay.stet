@@ -120,11 +120,13 @@ pub spec fn Play.is_try_at(self, intended: [Step]) -> Bool {
 }
 
 // The squads are here for the proof, which every caller has to give: the event shows where their
-// players really stand, a pass was judged from just those positions, and no penalty has overrun.
+// players really stand, a pass was judged from just those positions, a kick's chances are true, and
+// no penalty has overrun.
 pub fn Recorder.note(edit self, take event: Event, _attack: Squad, _defence: Squad) {
   proved require positions.shows(event.positions.attack, _attack, false)
   proved require positions.shows(event.positions.defence, _defence, true)
   proved require if event.action is :pass(pass) { is_judged_from(pass, event.positions) }
+  proved require if event.action is :shot(shot) { shooting.is_fair(shot) }
   proved require _attack.has_none_overdue(event.second) and _defence.has_none_overdue(event.second)
   claim @events == old @events + [event]
   claim @pending() == (old self).pending() + step_shown(event.action)

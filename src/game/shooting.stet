@@ -38,6 +38,8 @@ fn open_chance(zone: Zone) -> Percent {
 }
 
 pub fn judge(shooter: Seen, kick: Kick, defenders: [Seen], roll: Roll) -> Shot {
+  claim result.roll == roll and is_fair(result)
+
   shooting = skill(ratings(shooter.shirt).shooting, shooter)
   is_unopposed = kick is :penalty | :ten_metres
   blockers = defenders.filter(defender => not is_unopposed and defender.role != :keeper)
@@ -66,4 +68,13 @@ pub fn judge(shooter: Seen, kick: Kick, defenders: [Seen], roll: Roll) -> Shot {
   }
 
   Shot { by: shooter.role, kick, threats, goal_chance, roll, outcome, taken_by }
+}
+
+// Each block, and a goal, comes on just as many rolls as its chance says.
+pub spec fn is_fair(shot: Shot) -> Bool {
+  blocks = passing.rolls_of(shot.threats)
+  passing.fit_the_dice(shot.threats, shot.goal_chance)
+    and passing.is_taker(shot.taken_by, shot.threats, shot.roll)
+    and (shot.outcome == :blocked) == (shot.roll < blocks)
+    and (shot.outcome == :goal) == (blocks <= shot.roll < blocks + shot.goal_chance)
 }
