@@ -27,6 +27,8 @@ has no names.** Showing them would need the owner to change rule 4.
 12. Every number in a series is exactly what its single practices add up to.
 13. A pattern's name is shown only beside exactly the steps that it was given to.
 14. Patterns' names change no count, and the order of no list.
+15. Every chance that a new match shows, at a pass or a shot, is exactly the number of rolls on which
+    that thing happens, and every defender who's listed has at least one.
 
 ## Other rules
 Leagues
@@ -59,6 +61,10 @@ Matches
   covers one zone in a beat. If her energy is 35 or more, she covers two in a pattern's run, or when
   she's the one in a press who chases the ball or closes the lane.
 - The keeper stays at c1, can cut out passes, and is never tackled. Patterns leave her out.
+- When the defenders' chances at a pass or a shot add up to more than 100, each gets her share of
+  the 100 rolls, in proportion and rounded down. The rolls left over go one each to the defenders in
+  the order listed, but first to any whose share is 0, so that rule 15 holds.
+- A pass's `stray_chance` is never more than the rolls that the defenders leave.
 - A foul in b8, c8, d8 or c7 is a penalty. Otherwise a team's sixth foul of a half, and each later
   one, is a ten-metre kick. A free kick from row 6 on is shot at goal. The player who was fouled
   takes it, or her substitute does.

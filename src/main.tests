@@ -357,8 +357,8 @@ test "a try that's broken off has no name, even if its steps are all of a named 
     short = "pivot runs to c7,left passes to pivot"
     reply = series_against_house(sign_up("ann"), plan_naming([("Short", short), ("Long", secret)]))
     home = json.decode<Series>(reply.body).home
-    expect names_and_times(home.patterns) == [("Short", 195), ("Long", 150)]
-    expect home.broken_off.first_where(it => it.steps == steps(short))?.times == 53
+    expect names_and_times(home.patterns) == [("Short", 193), ("Long", 152)]
+    expect home.broken_off.first_where(it => it.steps == steps(short))?.times == 51
     expect not reply.json_at("home.broken_off").contains("name")
   })
 }

@@ -72,6 +72,8 @@ fn describe(event: Event, attacking: End, us: Club, them: Club) -> Text {
 
 fn describe_pass(pass: Pass, attack: Side, us: Club, them: Club) -> Text {
   (passer, receiver) = (us.in_role(attack, pass.from), us.in_role(attack, pass.to))
+
+  // In an old replay the chances may add up to more than 100.
   risk = min(pass.threats.sum(threat => Int(threat.chance)), 100)
   lane = if risk == 0 { "down an open lane" } else { "through traffic ({risk}% risk)" }
   if pass.taken_by is some(shirt) {

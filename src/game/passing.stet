@@ -45,13 +45,48 @@ table usual_chance(cover: Cover) -> Percent {
 }
 
 pub fn threats(ball: Zone, target: Zone, kicker_skill: Percent, defenders: [Seen]) -> List<Threat> {
-  claim are_the_threats(result, ball, target, defenders)
+  require defenders.size <= 5
+  claim are_the_threats(result, ball, target, defenders) and fit_the_dice(result, 0)
 
-  defenders.filter_map(defender => {
+  found = defenders.filter_map(defender => {
     cover = try court.cover(ball, target, defender.zone)
     chance = contest(usual_chance(cover), defender, kicker_skill)
     Threat { shirt: defender.shirt, cover, chance }
   })
+
+  prove if kicker_skill > 75 { are_between(found, 1, 50) } else { are_between(found, 2, 100) }
+  share_rolls(found)
+}
+
+// Chances that add up to more than 100 become shares of 100, rounded down. The rolls left over go
+// one each to the defenders in order, once any who would have none has had hers.
+fn share_rolls(take found: List<Threat>) -> List<Threat> {
+  proved require found.size <= 5 and (are_between(found, 1, 50) or are_between(found, 2, 100))
+  claim fit_the_dice(result, 0) and result.size == (old found).size
+  claim every i, threat in old found {
+    result[i].shirt == threat.shirt and result[i].cover == threat.cover
+  }
+
+  total = found.sum(threat => Int(threat.chance))
+  if total <= 100 { return found }
+
+  proof leaves_a_roll_each(found, total, if are_between(found, 1, 50) { 1 } else { 2 })
+  var shares = found.map(threat => Threat { ..threat, chance: max(threat.chance * 100 / total, 1) })
+  var spare = 100 - shares.sum(share => Int(share.chance))
+  for i, threat in found {
+    invariant spare >= 0 and fit_the_dice(shares, spare)
+
+    if spare > 0 and threat.chance * 100 >= total {
+      shares[i].chance += 1
+      spare -= 1
+    }
+  }
+
+  shares
+}
+
+spec fn are_between(found: [Threat], least: Int, most: Int) -> Bool {
+  every threat in found { least <= threat.chance <= most }
 }
 
 // Every threat is a defender who covers the lane, and every such defender is a threat that counts.
@@ -107,11 +142,13 @@ pub fn judge(passer: Seen, receiver: Seen, defenders: [Seen], roll: Roll) -> Pas
 
   passing = skill(ratings(passer.shirt).passing, passer)
   found = threats(passer.zone, receiver.zone, passing, defenders)
-  stray_chance = Percent(passer.zone.distance(receiver.zone) * (110 - passing) / 30)
+  danger = found.sum(threat => Int(threat.chance))
+  inaccuracy = passer.zone.distance(receiver.zone) * (110 - passing) / 30
+  stray_chance = Percent(min(inaccuracy, 100 - danger))
   taken_by = taker(found, roll)
   outcome: Outcome = if taken_by is not none {
     :intercepted
-  } else if roll < found.sum(threat => threat.chance) + stray_chance {
+  } else if roll < danger + stray_chance {
     :stray
   } else {
     :completed
@@ -137,4 +174,30 @@ pub spec fn is_fair(pass: Pass, ball: Zone, target: Zone, defenders: [Seen]) -> 
     and is_taker(pass.taken_by, pass.threats, pass.roll)
     and (pass.outcome == :intercepted) == (pass.roll < danger)
     and (pass.outcome == :completed) == (pass.roll >= danger + pass.stray_chance)
+}
+
+// Among five defenders, none of whom has over 50 times another's chance, rounding down leaves a
+// roll for each who would have none.
+proof fn leaves_a_roll_each(found: [Threat], total: Int, least: Int) {
+  require found.size <= 5, total == rolls_of(found), total > 100
+  require 1 <= least <= 2, are_between(found, least, 50 * least)
+
+  claim found.sum(threat => max(threat.chance * 100 / total, 1)) <= 100
+
+  // `left_out` defenders round down to 0. The more there are, the smaller the total has to be, and
+  // so the less it costs to give each a roll.
+  left_out = found.count(threat => threat.chance * 100 < total)
+  bounds_by_left_out(found, total, least)
+  prove left_out * (total - 100 * least) < total by { cases left_out }
+}
+
+proof fn bounds_by_left_out(found: [Threat], total: Int, least: Int) {
+  require 100 < total <= 500, 1 <= least <= 2, are_between(found, least, 50 * least)
+
+  spec left_out = found.count(threat => threat.chance * 100 < total)
+  claim rolls_of(found) <= 4 * left_out + 50 * least * (found.size - left_out)
+  claim total * found.sum(threat => max(threat.chance * 100 / total, 1))
+    <= 100 * rolls_of(found) + left_out * (total - 100 * least)
+
+  if found.size > 0 { bounds_by_left_out(found[..found.size - 1], total, least) }
 }

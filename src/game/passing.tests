@@ -29,9 +29,25 @@ test "a tired passer loses more, and a tired defender takes less" {
 test "each defender has her own share of the rolls, and a wall stops everything" {
   wall = [fresh(6, :fixo, "c3"), fresh(2, :left, "c4"), fresh(8, :right, "c5")]
   (passer, receiver) = (fresh(2, :fixo, "c2"), fresh(5, :pivot, "c6"))
-  rolls: List<Roll> = [0, 44, 45, 92, 93, 99]
+  rolls: List<Roll> = [0, 33, 34, 69, 70, 99]
   expect rolls.map(roll => judge(passer, receiver, wall, roll).taken_by else 0)
     == [6, 6, 2, 2, 8, 8]
+}
+
+// Alone they'd have 49, 57, 53, 49 and 2. Rounding down leaves two rolls over, and the last with
+// none.
+test "a defender whose share rounds down to nothing gets one of the rolls left over" {
+  wall = [
+    fresh(1, :keeper, "c8"),
+    fresh(2, :fixo, "b8"),
+    fresh(6, :left, "d8"),
+    fresh(8, :right, "d8"),
+    Seen { ..fresh(9, :pivot, "c7"), form: 30 },
+  ]
+
+  (passer, receiver) = (Seen { ..fresh(4, :left, "a8"), form: 85 }, fresh(5, :right, "e8"))
+  pass = judge(passer, receiver, wall, 99)
+  expect pass.threats.map(threat => threat.chance) == [24, 27, 25, 23, 1] and pass.taken_by == 9
 }
 
 // Someone in this zone, with any shirt and in any form.

@@ -44,7 +44,7 @@ pub fn judge(shooter: Seen, kick: Kick, defenders: [Seen], roll: Roll) -> Shot {
   is_unopposed = kick is :penalty | :ten_metres
   blockers = defenders.filter(defender => not is_unopposed and defender.role != :keeper)
   threats = passing.threats(shooter.zone, court.their_goal, shooting, blockers)
-  blocked = min(threats.sum(threat => Int(threat.chance)), 100)
+  blocked = threats.sum(threat => Int(threat.chance))
 
   usual = match kick {
     :penalty => 70
