@@ -148,6 +148,61 @@ test "a name is kept and shown as it was typed" with scenarios {
   })
 }
 
+// The escapes are the left-to-right, right-to-left and Arabic letter marks.
+test "a pasted name keeps its direction mark, which makes it no different" with scenarios {
+  with_server(() => {
+    (ann, bo) = (sign_up("ann"), sign_up("bo"))
+    league = found_named(ann, "زمستان\u{200e}", "هما\u{200f}")
+    expect league.status() == 201
+    kill()
+    start([])
+    for shown in [league, ann.get(path_of(league))] {
+      expect shown.text_at("name") == "زمستان\u{200e}"
+      expect shown.text_at("teams.0.name") == "هما\u{200f}"
+    }
+
+    for name in ["هما", "\u{61c}هما"] {
+      refused = join_league(bo, league, name)
+      expect refused.status() == 409 and refused.text_at("error") == "name_taken"
+    }
+
+    expect join_league(bo, league, "کاوه\u{61c}").status() == 201
+  })
+}
+
+test "a direction mark counts among the 60 characters, and isn't a letter" with scenarios {
+  with_server(() => {
+    ann = sign_up("ann")
+    for team in ["\u{200f}", "ه".repeat(60) + "\u{200f}", "Ho\nma"] {
+      refused = found_named(ann, "Winter break", team)
+      expect refused.status() == 400 and refused.text_at("field") == "team"
+    }
+
+    expect found_named(ann, "Winter break", "ه".repeat(59) + "\u{200f}").status() == 201
+    taken = found_named(ann, "Winter break", "House Five\u{200f}")
+    expect taken.status() == 409 and taken.text_at("error") == "name_taken"
+  })
+}
+
+test "a name with a direction control is refused, and the reply says why" with scenarios {
+  with_server(() => {
+    (ann, bo) = (sign_up("ann"), sign_up("bo"))
+    league = found_named(ann, "Winter break", "Homa")
+    refusals = [
+      join_league(bo, league, "\u{202e}amoH"),
+      found_named(bo, "\u{2067}زمستان\u{2069}", "Simorgh"),
+    ]
+
+    for refused in refusals {
+      expect refused.status() == 400 and refused.text_at("field") == "name"
+      expect refused.text_at("message").contains("direction")
+    }
+
+    expect ann.get(path_of(league)).int_at("teams.size") == 1
+    expect bo.get("/leagues").int_at("leagues.size") == 0
+  })
+}
+
 // Stops the server and saves these names in a league, as no route would any more.
 fn save_old_names(id: Str, name: Name, teams: [Name]) {
   kill()
