@@ -3,15 +3,22 @@ import random
 import unicode
 import ./league { Name }
 
-// Whether each of the three fields that name something new accepts this text.
-fn accepts(name: Str) -> List<Bool> {
+fn refusal_of<T: Json + Owned>(body: Str) -> Text? {
+  _ = json.decode<T>(body) catch refusal { return "{refusal}" }
+  none
+}
+
+// Why each of the three fields that name something new refuses this text, if it does.
+fn refusals(name: Str) -> List<Text?> {
   quoted = json.quote(name)
   [
-    json.try_decode<NewLeague>("\{\"name\":{quoted},\"team\":\"T\"}") is not none,
-    json.try_decode<NewLeague>("\{\"name\":\"L\",\"team\":{quoted}}") is not none,
-    json.try_decode<NewTeam>("\{\"invitation\":\"\",\"name\":{quoted}}") is not none,
+    refusal_of<NewLeague>("\{\"name\":{quoted},\"team\":\"T\"}"),
+    refusal_of<NewLeague>("\{\"name\":\"L\",\"team\":{quoted}}"),
+    refusal_of<NewTeam>("\{\"invitation\":\"\",\"name\":{quoted}}"),
   ]
 }
+
+fn accepts(name: Str) -> List<Bool> { refusals(name).map(refusal => refusal is none) }
 
 // The letters that show nothing by themselves: the tatweel, the Hangul fillers, and the two blanks
 // among the Egyptian hieroglyphs.
@@ -24,6 +31,34 @@ test "of all Unicode, just the letters and digits that can be seen are enough fo
     is_enough = (unicode.is_letter(c) or unicode.is_digit(c)) and not blank_letters.contains("{c}")
     expect accepts("{c}") == [is_enough, is_enough, is_enough]
   }
+}
+
+// The words that have to be in the refusal of a name with this character, if it's refused.
+table objection_to(code: Int) -> Str? {
+  0x202a..=0x202e or 0x2066..=0x2069 => "direction"
+  0x00..=0x1f or 0x7f..=0x9f         => "on one line"  // control characters
+  0x2028 or 0x2029                   => "on one line"  // line and paragraph separators
+  0x10fe80..=0x10feff                => "on one line"  // These stand for bytes that aren't text.
+  else                               => none
+}
+
+test "of all Unicode, a name may hold all but a few characters, which are refused with their reason" {
+  set_time_limit(120s)
+  for code in 0..0x110000 {
+    c = Char.of(u32(code)) else continue
+    name = "ه{c}ما"
+    if objection_to(code) is some(words) {
+      expect refusals(name).all(refusal => refusal is some(text) and text.contains(words))
+    } else {
+      expect accepts(name) == [true, true, true]
+      if unicode.is_default_ignorable(c) { expect is_taken(name, ["هما"]) }
+    }
+  }
+}
+
+test "a direction control is given as the reason, whatever else is wrong with the name" {
+  name = each("", "two\nlines", "a".repeat(60)) + "\u{202e}"
+  expect refusals(name).all(refusal => refusal is some(text) and text.contains("direction"))
 }
 
 test "a name that has a letter still needs 1 to 60 characters on one line" {
@@ -52,7 +87,7 @@ fn signs() -> List<List<Text>> {
 }
 
 // Spaces, the tatweel, and invisible characters from across Unicode.
-const padding = " \u{a0}\u{2009}\u{3000}\u{640}\u{ad}\u{200b}\u{200c}\u{200d}\u{2060}\u{3164}\u{fe0f}\u{feff}\u{e0041}"
+const padding = " \u{a0}\u{2009}\u{3000}\u{640}\u{ad}\u{61c}\u{200b}\u{200c}\u{200d}\u{200e}\u{200f}\u{2060}\u{3164}\u{fe0f}\u{feff}\u{e0041}"
 
 fn some_padding(edit dice: random.Rng) -> Text {
   choices = padding.char_list()
