@@ -5,13 +5,25 @@ import unicode
 import ./names
 import ./schedule
 
-pub type Name = Text where is_name(it), "must be 1 to 60 characters on one line"
+pub type Name = Text
+  where not has_direction_control(it), "can't have an invisible direction control",
+    is_name(it), "must be 1 to 60 characters on one line"
 
-// Persian is written with the zero-width non-joiner, so a name may have that.
+// These can make a name read backwards, and so pass for a rival's.
+fn has_direction_control(text: Str) -> Bool {
+  text.char_list().any(c => c is '\u{202a}'..='\u{202e}' | '\u{2066}'..='\u{2069}')
+}
+
 fn is_name(text: Str) -> Bool {
   1 <= text.char_count() <= 60
     and not unicode.trim(text).is_empty()
-    and text.char_list().all(c => c == '\u{200c}' or not c.is_unsafe_to_print())
+    and text.char_list().all(may_be_in_name)
+}
+
+// Persian is written with the zero-width non-joiner, and pasted with direction marks, so a name may
+// have those.
+fn may_be_in_name(c: Char) -> Bool {
+  c is '\u{200c}' | '\u{200e}' | '\u{200f}' | '\u{61c}' or not c.is_unsafe_to_print()
 }
 
 // What a coach may call a new league or team. A saved Name may be from before this rule.
