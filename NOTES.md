@@ -72,6 +72,8 @@ Matches
 - A red card or a second yellow leaves that role empty for two minutes, or until the team concedes
   while it's outnumbered. A goal ends only the oldest penalty. Someone from the bench then comes on
   at once, even if the ball is in play. Cards don't carry over to the next match.
+- After a team's fifth sending-off nobody is left on the bench to fill the gap, so it stays short to
+  the end of the match.
 - A team that's down to three players doesn't tackle, so it never has fewer.
 - A pattern isn't drawn while one of its roles is empty. With none left, the team dribbles and
   shoots, which isn't scouted as a pattern.

@@ -243,6 +243,21 @@ test "a penalty that runs out as the ball is lost ends there and then" {
   expect game.attack.squad.count_on_court() == 5 and game.defence.squad.count_on_court() == 5
 }
 
+test "after a fifth sending-off the bench is empty, and the team stays short" {
+  stop: Stop = each(:wide, :goal)
+  var game = at_second(0), on_court = List<Int>()
+  for _ in 0..6 {
+    (shirt, _) = game.defence.squad.in_role(game.defence.roles_on_court()[0]) else panic("she's on")
+    game.defence.squad.send_off(shirt, game.clock)
+    game.clock += if stop is :goal { 3 } else { 120 }
+    _ = game.resume(stop)
+    game.change_possession()
+    on_court.push(game.defence.squad.count_on_court())
+  }
+
+  expect on_court == [5, 5, 5, 5, 4, 3]
+}
+
 // A rival whose posts are all unlike the house's, so that a mix-up of the two plans shows.
 fn rival(tackling: Tackling = :careful) -> Plan {
   posts = Posts {

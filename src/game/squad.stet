@@ -182,7 +182,7 @@ pub fn Squad.recover(edit self, shirt: Shirt, energy: u16) {
 
 pub fn Squad.book(edit self, shirt: Shirt) { @players[shirt - 1].is_booked = true }
 
-// The team plays a player short for the next two minutes.
+// The team plays a player short for the next two minutes, or for good if its bench is empty.
 pub fn Squad.send_off(edit self, shirt: Shirt, now: MatchTime) {
   claim @player(shirt).place is :sent_off
   claim (old self).player(shirt).place is :on_court(hers, _)
