@@ -1,12 +1,5 @@
 # Notes
 
-## Open questions
-Should a coach see the names of a rival's patterns when she scouts her? The ticket for patterns'
-names asks for them in every scouting report, from the plan as it stands now, but that breaks rule 4.
-The rival's names are her private text. And a name that vanished would show, before kick-off, that
-she has dropped or changed that pattern. So rule 4 is kept, and **a report on another coach's team
-has no names.** Showing them would need the owner to change rule 4.
-
 ## Rules that must always hold
 1. Each pass is judged from where the defenders really stand at that moment.
 2. A team never has more players on court than it's allowed, and a player who was sent off never
@@ -86,11 +79,14 @@ Matches
 - The defender who goes to the ball then is whoever is nearest in that beat, or the lowest shirt of
   those who are equally near. It isn't a press: it has no extra effort or better tackling, and
   replays and scouting don't count it. While a press is on, the defenders move as the press says.
-- There's no time limit on the ball, so a long pattern may still be finished.
+- There's no time limit on the ball, so a long pattern may still be finished. Sitting on the ball
+  has no further rule, because a rival can answer it by where she defends.
 - A pattern has been played when every step was carried out, even if the last pass was cut out or
   the shot missed. One that stopped earlier is reported in `broken_off`, as far as it got. That goes
   by the pattern that was drawn, even if those steps are all of a shorter one. So rivals can tell
   that more was planned, though not what.
+- A try that's stopped before its first step is finished isn't counted, since nothing of the pattern
+  was seen.
 - The pass that gets the ball to a pattern's starter counts in `lanes`, and not in the pattern.
 
 Patterns' names
@@ -100,8 +96,8 @@ Patterns' names
 - Each side of a series is named from the plan that it played with.
 - A coach's report on her own team is named from her plan as it stands now, whichever matches it
   covers. A report on a team with no coach is named from the house plan, which is no secret.
-- A report on another coach's team has no names, even if she plays by the house plan, since they'd
-  show that she does.
+- A report on another coach's team has no patterns' names, by rule 4. That holds even if she plays
+  by the house plan, since they'd show that she does.
 
 Stand-ins
 - The patterns are the first 12 in the scouting report, in its order, with empty names. If none of
