@@ -188,7 +188,7 @@ proof fn leaves_a_roll_each(found: [Threat], total: Int, least: Int) {
   // so the less it costs to give each a roll.
   left_out = found.count(threat => threat.chance * 100 < total)
   bounds_by_left_out(found, total, least)
-  prove left_out * (total - 100 * least) < total by { cases left_out }
+  prove left_out * (total - 100 * least) < total
 }
 
 proof fn bounds_by_left_out(found: [Threat], total: Int, least: Int) {

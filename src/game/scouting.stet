@@ -76,6 +76,7 @@ fn tally(seen: [Sighting]) -> List<Habit> {
 
   var found = List<Habit>()
   for done, sighting in seen {
+    // Each sequence of steps that has been seen so far has just one entry.
     invariant every steps: List<Step> {
       found.count(habit => habit.steps == steps) == min(times_seen(seen[..done], steps), 1)
     }
