@@ -1,56 +1,27 @@
 // These tests run the real server on a simulated network, disk and clock.
-import json { Json }
+import json
 import tasks
 import time
 import server/access_test { Customer }
 import server/request_search
 import server/rules
-import server/scenarios {
-  Reply, TestClient, anonymous, as_user, day, kill, set_disk_fault, start, wait,
-}
+import server/scenarios { Reply, TestClient, anonymous, day, kill, set_disk_fault, start, wait }
 import server/two_worlds
-import ./game/court { zone }
 import ./game/naming { plan_naming }
 import ./game/pattern { Label, Pattern, Steps, steps }
-import ./game/plan { Plan, Post, Posts, Trigger, house_plan, random_plan }
+import ./game/plan { Plan, house_plan, random_plan }
 import ./game/referee
 import ./game/replay { End, Replay }
-import ./game/scouting { Film, Habit, Lane, Pressing }
+import ./game/scouting { Film, Habit, Pressing }
 import ./game/series { Score, Series, added_up }
 import ./league { Name, Result, Round }
+import ./scenes/helpers {
+  Counts, fast_break, found_league, found_named, join_league, log_in, matches_played, one_two,
+  path_of, plan_for, plan_in, replay_of, secret, sign_up, simorghs_plan, start_derby, start_season,
+  start_simorgh, team_path, wing_run, with_key,
+}
 
 fn with_server(scenario: fn()) { scenarios.run(main, scenario) }
-
-fn sign_up(name: Str) -> TestClient {
-  as_user(name).with_login(anonymous().post("/join", "name={name}&password={name}+password", :form))
-}
-
-fn log_in(name: Str) -> TestClient {
-  as_user(name)
-    .with_login(anonymous().post("/login", "name={name}&password={name}+password", :form))
-}
-
-fn found_league(coach: TestClient) -> Reply {
-  found_named(coach, "{coach.name}'s league", "{coach.name}'s team")
-}
-
-fn found_named(coach: TestClient, name: Str, team: Str) -> Reply {
-  coach.post("/leagues", json.object().put("name", name).put("team", team).finish())
-}
-
-fn join_league(coach: TestClient, league: Reply, name: Str) -> Reply {
-  body = json.object().put("invitation", league.text_at("invitation")).put("name", name)
-  coach.post("/teams", body.finish())
-}
-
-fn path_of(league: Reply) -> Text { "/leagues/{league.text_at("id")}" }
-
-// A plan with just this pattern.
-fn plan_for(script: Str) -> Text {
-  json.encode(Plan { ..house_plan(), patterns: [Pattern { steps: Steps(steps(script)) }] })
-}
-
-const one_two = "fixo passes to right,fixo runs to d6,right passes to fixo,fixo shoots"
 
 test "a coach founds up to ten leagues, and they survive a crash" with scenarios {
   with_server(() => {
@@ -513,28 +484,6 @@ test "the organiser starts the season, and the house makes up an odd number" wit
   })
 }
 
-// Ann's and Bo's league, whose first round kicks off in a minute. Ann is at home in it.
-fn start_derby() -> (TestClient, TestClient, Text) {
-  (ann, bo) = (sign_up("ann"), sign_up("bo"))
-  league = found_league(ann)
-  expect join_league(bo, league, "Homa").status() == 201
-  expect start_season(ann, path_of(league)).status() == 201
-  (ann, bo, path_of(league))
-}
-
-fn start_season(organiser: TestClient, path: Str) -> Reply {
-  body = json.object().put("first_kick_off", Clock.now() + 1m).finish()
-  organiser.post("{path}/season", body)
-}
-
-fn replay_of(coach: TestClient, path: Str, number: Int) -> Replay {
-  json.decode<Replay>(coach.get("{path}/matches/{number}/replay?limit=2000").body)
-}
-
-fn matches_played(coach: TestClient, path: Str) -> Int {
-  coach.get("{path}/matches").body.count(`"goals"`) / 2
-}
-
 test "series that run at once around kick-off get their own answers, and the round is played"
     with scenarios {
   set_time_limit(5m)
@@ -739,47 +688,6 @@ test "each team plays by its own coach's plan for that league, and is scouted fr
     expect table.int_at("teams.{place}.goals_against") == first.goals(:away) + second.goals(:home)
   })
 }
-
-data Counts is Json {
-  patterns: List<Habit>,
-  broken_off: List<Habit>,
-  lanes: List<Lane>,
-  presses: List<Pressing>,
-}
-
-const secret = "pivot runs to c7,left passes to pivot,pivot shoots"
-const fast_break = "pivot carries to c6,pivot shoots"
-const wing_run = "right carries to e6,right shoots"
-
-fn simorghs_plan() -> Plan {
-  house = house_plan()
-  Plan {
-    posts: Posts {
-      ..house.posts,
-      left: Post { ..house.posts.left, attack: zone("a5") },
-      pivot: Post { ..house.posts.pivot, attack: zone("d6"), starter: 9, deputy: 5 },
-    },
-    patterns: [
-      Pattern { name: "Secret", weight: 3, steps: Steps(steps(secret)) },
-      Pattern { counter: true, steps: Steps(steps(fast_break)) },
-    ],
-    press: [Trigger { on: :pass_to_left, up_to_row: 8, cut: :pivot }],
-    tackling: :careful,
-    rotate_below: 70,
-  }
-}
-
-// Simorgh is alone in a league with the house, and its first round kicks off in a minute. Returns
-// its coach, and the paths of its league and its stand-in.
-fn start_simorgh() -> (TestClient, Text, Text) {
-  ann = sign_up("ann")
-  path = path_of(found_named(ann, "Winter break", "Simorgh"))
-  expect ann.put("{path}/plan", json.encode(simorghs_plan())).status() == 204
-  expect start_season(ann, path).status() == 201
-  (ann, path, "{team_path(ann, path)}/stand-in")
-}
-
-fn plan_in(reply: Reply) -> Plan { json.decode_strict<Plan>(reply.json_at("plan")) }
 
 test "a stand-in needs a match, and is refused as scouting is" with scenarios {
   with_server(() => {
@@ -1036,10 +944,6 @@ test "whatever time is asked for, plans close at the kick-off that's announced" 
   })
 }
 
-fn team_path(coach: TestClient, path: Str) -> Text {
-  "{path}/teams/{coach.get(path).text_at("my_team")}"
-}
-
 test "a coach whom the organiser removed can't come back by the old invitation" with scenarios {
   with_server(() => {
     (ann, bo) = (sign_up("ann"), sign_up("bo"))
@@ -1115,10 +1019,6 @@ test "however a coach goes, no repeat of hers shows a league again" with scenari
       expect not repeats.any(reply => reply.contains(league.text_at("id")))
     }
   })
-}
-
-fn with_key(coach: TestClient, number: Int) -> TestClient {
-  coach.with_header("idempotency-key", "0b1f6c52-7a0e-4c11-9d57-3e8a2f64c9b{number}")
 }
 
 test "the same fixture in two leagues gets different dice" with scenarios {
