@@ -4,21 +4,21 @@ import tasks
 import time
 import server/access_test { Customer }
 import server/request_search
-import server/rules
 import server/scenarios { Reply, TestClient, anonymous, day, kill, set_disk_fault, start, wait }
 import server/two_worlds
 import ./game/naming { plan_naming }
 import ./game/pattern { Label, Pattern, Steps, steps }
-import ./game/plan { Plan, house_plan, random_plan }
+import ./game/plan { Plan, house_plan, playing_only, random_plan }
 import ./game/referee
 import ./game/replay { End, Replay }
 import ./game/scouting { Film, Habit, Pressing }
 import ./game/series { Score, Series, added_up }
-import ./league { Name, Result, Round }
+import ./league { Name }
 import ./scenes/helpers {
-  Counts, fast_break, found_league, found_named, join_league, log_in, matches_played, one_two,
-  path_of, plan_for, plan_in, replay_of, secret, sign_up, simorghs_plan, start_derby, start_season,
-  start_simorgh, team_path, wing_run, with_key,
+  Counts, Practice, fast_break, found_league, found_named, join_league, log_in, matches_played,
+  next_kick_off, one_two, path_of, plan_in, practise, replay_of, save_old_data, save_plan, secret,
+  sign_up, simorghs_plan, start_derby, start_season, start_season_at, start_simorgh, team_path,
+  wing_run, with_key,
 }
 
 fn with_server(scenario: fn()) { scenarios.run(main, scenario) }
@@ -174,23 +174,6 @@ test "a name with a direction control is refused, and the reply says why" with s
   })
 }
 
-// Stops the server and saves these names in a league, as no route would any more.
-fn save_old_names(id: Str, name: Name, teams: [Name]) {
-  kill()
-  with saved_state.Store = saved_state_disk.open_in(database, "data") {
-    database.change(rules.no_caller(), (state, _) => {
-      _ = state.leagues.update(id, league => {
-        league.name = name
-        for i, edit team in league.teams { team.name = teams[i] }
-      })
-    })
-
-    database.close()
-  }
-
-  start([])
-}
-
 test "names that are already saved stay, and their league goes on working" with scenarios {
   names: List<Name> = ["سیمرغ", "س\u{64a}مرغ", "\u{200c}"]
   with_server(() => {
@@ -201,7 +184,7 @@ test "names that are already saved stay, and their league goes on working" with 
       expect join_league(sign_up(name), league, name).status() == 201
     }
 
-    save_old_names(league.text_at("id"), "\u{200b}", names)
+    save_old_data(league.text_at("id"), :names("\u{200b}", names))
 
     expect join_league(sign_up("di"), league, "Homa").status() == 201
     expect start_season(ann, path).status() == 201
@@ -237,43 +220,39 @@ test "a coach starts with the house plan, and writes her own" with scenarios {
     path = path_of(found_league(ann))
     expect json.decode<Plan>(ann.get("{path}/plan").body) == house_plan()
 
-    expect ann.put("{path}/plan", plan_for(one_two)).status() == 204
+    expect save_plan(ann, path, playing_only(one_two)).status() == 204
     expect ann.get("{path}/plan").text_at("patterns.0.steps.1") == "fixo runs to d6"
 
-    refused = ann.put("{path}/plan", plan_for(one_two).replace("fixo shoots", "left shoots"))
+    unplayable = json.encode(playing_only(one_two)).replace("fixo shoots", "left shoots")
+    refused = ann.put("{path}/plan", unplayable)
     expect refused.status() == 400 and refused.text_at("field") == "patterns[0].steps"
-    expect sign_up("bo").put("{path}/plan", plan_for(one_two)).status() == 404
+    expect save_plan(sign_up("bo"), path, playing_only(one_two)).status() == 404
   })
 }
 
 test "a practice goes by the two plans and the seed that are sent" with scenarios {
   with_server(() => {
     ann = sign_up("ann")
-    (ours, theirs) = (plan_for(one_two), plan_for("left shoots"))
+    (ours, theirs) = (playing_only(one_two), playing_only("left shoots"))
     bodies = [
-      "\{\"plan\":{ours}}",
-      "\{\"plan\":{theirs}}",
-      "\{\"plan\":{ours},\"seed\":7}",
-      "\{\"plan\":{ours},\"opponent\":{theirs}}",
+      Practice { plan: ours },
+      Practice { plan: theirs },
+      Practice { plan: ours, seed: 7 },
+      Practice { plan: ours, opponent: theirs },
     ]
 
-    replies = bodies.map(body => ann.post("/practice/replay", body))
+    replies = bodies.map(body => practise(ann, "replay", body))
     expect replies.all(reply => reply.int_at("plays.size") == 10)
     expect Set.of(replies.map(reply => reply.body)).size == 4
-    expect ann.post("/practice/replay", bodies[0]).body == replies[0].body
+    expect practise(ann, "replay", bodies[0]).body == replies[0].body
     score = "Reds {replies[0].int_at("home_goals")}, Blues {replies[0].int_at("away_goals")}"
-    expect ann.post("/practice/commentary", bodies[0]).body.ends_with("Full time: {score}\n")
+    expect practise(ann, "commentary", bodies[0]).body.ends_with("Full time: {score}\n")
   })
-}
-
-// The house plan plays the house, with these further fields in the request.
-fn house_series(coach: TestClient, fields: Str) -> Reply {
-  coach.post("/practice/series", "\{\"plan\":{json.encode(house_plan())}{fields}}")
 }
 
 test "a series gives each score, and both sides' totals" with scenarios {
   with_server(() => {
-    reply = house_series(sign_up("ann"), `,"seed":7,"matches":3`)
+    reply = practise(sign_up("ann"), "series", Practice { plan: house_plan(), seed: 7, matches: 3 })
     Series { scores, won, drawn, lost, home, away } = json.decode_strict<Series>(reply.body)
     expect scores.map(it => (it.home_goals, it.away_goals)) == [(4, 5), (4, 4), (4, 4)]
     expect (won, drawn, lost) == (0, 2, 1)
@@ -289,22 +268,23 @@ test "a series gives each score, and both sides' totals" with scenarios {
 test "a series has 1 to 100 matches, and a seed for each" with scenarios {
   with_server(() => {
     ann = sign_up("ann")
-    expect house_series(ann, "").int_at("scores.size") == 50
-    expect house_series(ann, `,"matches":100`).int_at("scores.size") == 100
-    expect house_series(ann, `,"seed":18446744073709551615,"matches":1`).status() == 200
+    (plan, last_seed) = (house_plan(), u64.max_value())
+    expect practise(ann, "series", Practice { plan }).int_at("scores.size") == 50
+    expect practise(ann, "series", Practice { plan, matches: 100 }).int_at("scores.size") == 100
+    expect practise(ann, "series", Practice { plan, seed: last_seed, matches: 1 }).status() == 200
     refusals = [
-      (`,"matches":0`, "matches"),
-      (`,"matches":101`, "matches"),
-      (`,"seed":18446744073709551615,"matches":2`, "seed"),
-      (`,"seed":18446744073709551567`, "seed"),
+      (Practice { plan, matches: 0 }, "matches"),
+      (Practice { plan, matches: 101 }, "matches"),
+      (Practice { plan, seed: last_seed, matches: 2 }, "seed"),
+      (Practice { plan, seed: last_seed - 48 }, "seed"),
     ]
 
-    for (fields, field) in refusals {
-      refused = house_series(ann, fields)
+    for (asked, field) in refusals {
+      refused = practise(ann, "series", asked)
       expect refused.status() == 400 and refused.text_at("field") == field
     }
 
-    expect house_series(anonymous(), "").status() == 401
+    expect practise(anonymous(), "series", Practice { plan }).status() == 401
   })
 }
 
@@ -312,14 +292,13 @@ test "a series adds up the practices with the same plans and seeds" with scenari
   with_server(() => {
     ann = sign_up("ann")
     (ours, theirs) = (random_plan(1), random_plan(2))
-    plans = "\"plan\":{json.encode(ours)},\"opponent\":{json.encode(theirs)}"
+    plans = Practice { plan: ours, opponent: theirs }
     replays = List.filled_by(3, seed => {
-      json.decode<Replay>(
-        ann.post("/practice/replay?limit=2000", "\{{plans},\"seed\":{seed}}").body
-      )
+      single = practise(ann, "replay?limit=2000", Practice { ..plans, seed: u64(seed) })
+      json.decode<Replay>(single.body)
     })
 
-    sent = json.decode<Series>(ann.post("/practice/series", "\{{plans},\"matches\":3}").body)
+    sent = json.decode<Series>(practise(ann, "series", Practice { ..plans, matches: 3 }).body)
     expect sent.scores
       == replays.map(it => Score { home_goals: it.goals(:home), away_goals: it.goals(:away) })
     expect sent.home == added_up(replays, :home, ours)
@@ -331,16 +310,13 @@ fn names_and_times(habits: [Habit]) -> List<(Label?, Int)> { habits.map(it => (i
 
 test "a series names both sides' patterns, even the house's" with scenarios {
   with_server(() => {
-    sent = json.decode<Series>(house_series(sign_up("ann"), `,"seed":7,"matches":3`).body)
+    asked = Practice { plan: house_plan(), seed: 7, matches: 3 }
+    sent = json.decode<Series>(practise(sign_up("ann"), "series", asked).body)
     expect names_and_times(sent.home.patterns)
       == [("Break", 117), ("Into the pivot", 19), ("Down the line", 16), ("Lay-off", 7)]
     expect names_and_times(sent.away.patterns)
       == [("Break", 93), ("Into the pivot", 33), ("Down the line", 7), ("Lay-off", 5)]
   })
-}
-
-fn series_against_house(coach: TestClient, plan: Plan) -> Reply {
-  coach.post("/practice/series", "\{\"plan\":{json.encode(plan)},\"seed\":1,\"matches\":5}")
 }
 
 // The fast break is here three times, and only the second is a counter.
@@ -360,7 +336,8 @@ fn plan_with_repeats() -> Plan {
 test "patterns with the same steps share an entry, and an unnamed one has no name field"
     with scenarios {
   with_server(() => {
-    reply = series_against_house(sign_up("ann"), plan_with_repeats())
+    asked = Practice { plan: plan_with_repeats(), seed: 1, matches: 5 }
+    reply = practise(sign_up("ann"), "series", asked)
     habits = json.decode<Series>(reply.body).home.patterns
     expect habits.map(it => it.steps) == [steps(fast_break), steps(wing_run), steps(secret)]
     expect names_and_times(habits) == [("Quick", 210), (none, 46), ("پرواز", 29)]
@@ -370,8 +347,8 @@ test "patterns with the same steps share an entry, and an unnamed one has no nam
 
 test "each side of a series is named from its own plan" with scenarios {
   with_server(() => {
-    fields = ",\"opponent\":{json.encode(plan_with_repeats())},\"seed\":1,\"matches\":5"
-    Series { home, away, .. } = json.decode<Series>(house_series(sign_up("ann"), fields).body)
+    asked = Practice { plan: house_plan(), opponent: plan_with_repeats(), seed: 1, matches: 5 }
+    Series { home, away, .. } = json.decode<Series>(practise(sign_up("ann"), "series", asked).body)
     expect home.patterns.first_where(it => it.steps == steps(fast_break))?.name == "Break"
     expect away.patterns.first_where(it => it.steps == steps(fast_break))?.name == "Quick"
   })
@@ -381,7 +358,8 @@ test "a try that's broken off has no name, even if its steps are all of a named 
     with scenarios {
   with_server(() => {
     short = "pivot runs to c7,left passes to pivot"
-    reply = series_against_house(sign_up("ann"), plan_naming([("Short", short), ("Long", secret)]))
+    plan = plan_naming([("Short", short), ("Long", secret)])
+    reply = practise(sign_up("ann"), "series", Practice { plan, seed: 1, matches: 5 })
     home = json.decode<Series>(reply.body).home
     expect names_and_times(home.patterns) == [("Short", 193), ("Long", 152)]
     expect home.broken_off.first_where(it => it.steps == steps(short))?.times == 51
@@ -392,16 +370,18 @@ test "a try that's broken off has no name, even if its steps are all of a named 
 // two_worlds can't try these routes, since varying a whole plan is too much for it.
 test "a practice needs an account, and is the same whoever asks and whatever is saved"
     with scenarios {
-  route = each("/practice/replay", "/practice/commentary", "/practice/series")
+  route = each("replay", "commentary", "series")
   with_server(() => {
     (ann, bo, path) = start_derby()
-    body = "\{\"plan\":{plan_for("left shoots")}}"
-    before = bo.post(route, body)
-    expect before.status() == 200 and anonymous().post(route, body).status() == 401
+    body = Practice { plan: playing_only("left shoots") }
+    before = practise(bo, route, body)
+    expect before.status() == 200 and practise(anonymous(), route, body).status() == 401
 
-    expect ann.put("{path}/plan", plan_for(one_two)).status() == 204
+    expect save_plan(ann, path, playing_only(one_two)).status() == 204
     wait(2m)
-    for coach in [ann, bo, sign_up("cy")] { expect coach.post(route, body).body == before.body }
+    for coach in [ann, bo, sign_up("cy")] {
+      expect practise(coach, route, body).body == before.body
+    }
   })
 }
 
@@ -416,7 +396,7 @@ test "a rival can't tell anything about a plan that hasn't been played" with sce
     _ = worlds.secretly(
       owner: ann,
       outsiders: [bo, anonymous()],
-      () => ann.put("{path_of(league)}/plan", plan_for(one_two)),
+      () => save_plan(ann, path_of(league), playing_only(one_two)),
     )
   })
 }
@@ -437,7 +417,7 @@ fn hide_league_from(is_guest: Bool) {
       league
     })
 
-    _ = bo.put("{path_of(hidden)}/plan", plan_for(one_two))
+    _ = save_plan(bo, path_of(hidden), playing_only(one_two))
   })
 }
 
@@ -461,15 +441,16 @@ test "the organiser starts the season, and the house makes up an odd number" wit
       expect join_league(coach, league, coach.name).status() == 201
     }
 
-    expect bo.post("{path}/season", "\{}").status() == 403
-    for time in ["2027-02-28T16:30:00Z", "2028-03-02T00:00:00Z", "9999-01-01T00:00:00Z"] {
-      body = json.object().put("first_kick_off", time).finish()
-      expect ann.post("{path}/season", body).text_at("error") == "bad_kick_off"
+    expect start_season_at(bo, path, none).status() == 403
+    for written in ["2027-02-28T16:30:00Z", "2028-03-02T00:00:00Z", "9999-01-01T00:00:00Z"] {
+      kick_off = time.parse(written) else panic("it's a time")
+      expect start_season_at(ann, path, kick_off).text_at("error") == "bad_kick_off"
     }
 
+    // This body is written out, to send a time in Tehran's zone.
     started = ann.post("{path}/season", `{"first_kick_off":"2027-03-05T20:00:00+03:30"}`)
     expect started.text_at("teams.3.name") == "House Five"
-    expect ann.post("{path}/season", "\{}").text_at("error") == "already_started"
+    expect start_season_at(ann, path, none).text_at("error") == "already_started"
     expect join_league(sign_up("di"), league, "Too late").status() == 404
 
     fixtures = cy.get("{path}/matches")
@@ -489,12 +470,18 @@ test "series that run at once around kick-off get their own answers, and the rou
   set_time_limit(5m)
   with_server(() => {
     (ann, bo, path) = start_derby()
-    asked = [(ann, `,"seed":1,"matches":3`), (ann, `,"seed":9,"matches":2`), (bo, `,"matches":3`)]
-    alone = asked.map(((coach, fields)) => house_series(coach, fields).body)
-    kick_off = time.parse(ann.get(path).text_at("next_round.kick_off")) else panic("it's a time")
+    plan = house_plan()
+    asked = [
+      (ann, Practice { plan, seed: 1, matches: 3 }),
+      (ann, Practice { plan, seed: 9, matches: 2 }),
+      (bo, Practice { plan, matches: 3 }),
+    ]
+
+    alone = asked.map(((coach, body)) => practise(coach, "series", body).body)
+    kick_off = next_kick_off(ann.get(path))
     wait(kick_off - Clock.now() - 1ms)
     together = simulate(only: [], () => {
-      tasks.map_index(3, i => house_series(asked[i].0, asked[i].1).body)
+      tasks.map_index(3, i => practise(asked[i].0, "series", asked[i].1).body)
     })
 
     wait(1s)
@@ -545,34 +532,11 @@ const old_replay = `
   {"shirt":5,"role":"pivot","zone":"c5","energy":66,"form":63}]}}}]}]}
   `
 
-// Stops the server until after the derby's kick-off, and saves this as its goalless first match.
-fn save_old_match(id: Str, played: Replay) {
-  kill()
-  wait(2m)
-  with saved_state.Store = saved_state_disk.open_in(database, "data") {
-    database.change(rules.no_caller(), (state, _) => {
-      Round { kick_off, .. } = state.leagues.get(id)?.next_round() else panic("it has started")
-      _ = state.fixtures.update((id, 1), fixture => {
-        fixture.result = Result { kick_off, home_goals: 0, away_goals: 0 }
-      })
-
-      state.replays.insert((id, 1), played)
-      _ = state.leagues.update(id, league => {
-        league.phase = :playing(Round { number: 2, kick_off: kick_off + day * 7 })
-      })
-    })
-
-    database.close()
-  }
-
-  start([])
-}
-
 test "a saved match keeps its old numbers, even if they add up to more than 100" with scenarios {
   with_server(() => {
     (ann, bo, path) = start_derby()
     old_match = json.decode<Replay>(old_replay)
-    save_old_match(ann.get(path).text_at("id"), old_match)
+    save_old_data(ann.get(path).text_at("id"), :first_match(old_match))
 
     expect replay_of(bo, path, 1) == old_match
     expect bo.get("{path}/matches/1/commentary").body
@@ -623,12 +587,12 @@ test "whatever fails at kick-off, the match is played once and its result stands
 test "a rival scouts what was played, and never what was only planned" with scenarios {
   with_server(() => {
     (ann, bo, path) = start_derby()
-    scouting = "{path}/teams/{ann.get(path).text_at("my_team")}/scouting"
-    expect ann.put("{path}/plan", plan_for(one_two)).status() == 204
+    scouting = "{team_path(ann, path)}/scouting"
+    expect save_plan(ann, path, playing_only(one_two)).status() == 204
     expect bo.get(scouting).int_at("patterns.size") == 0
 
     wait(2m)
-    expect ann.put("{path}/plan", plan_for("left carries to b6,left shoots")).status() == 204
+    expect save_plan(ann, path, playing_only("left carries to b6,left shoots")).status() == 204
     report = bo.get(scouting)
     times =
       replay_of(bo, path, 1).plays.count(play => play.attacking == :home and play.kind == :pattern)
@@ -652,12 +616,12 @@ test "each team plays by its own coach's plan for that league, and is scouted fr
   with_server(() => {
     (ann, bo, path) = start_derby()
     (hers, theirs) = (random_plan(1), random_plan(2))
-    expect ann.put("{path}/plan", json.encode(hers)).status() == 204
-    expect bo.put("{path}/plan", json.encode(theirs)).status() == 204
+    expect save_plan(ann, path, hers).status() == 204
+    expect save_plan(bo, path, theirs).status() == 204
 
     // Ann's other league plays at the same time, and none of it may get into this one.
     other = path_of(found_league(ann))
-    expect ann.put("{other}/plan", plan_for(one_two)).status() == 204
+    expect save_plan(ann, other, playing_only(one_two)).status() == 204
     expect start_season(ann, other).status() == 201
 
     wait(day * 8)
@@ -724,10 +688,10 @@ test "a stand-in has what the team did on court" with scenarios {
     expect reply.json_at("plan.press") == `[{"on":"pass_to_left","up_to_row":5}]`
     expect built.tackling == :firm and built.rotate_below == 60
 
-    body = "\{\"plan\":{plan_for(one_two)},\"opponent\":{reply.json_at("plan")}}"
-    for route in ["/practice/replay", "/practice/series"] {
-      expect ann.post(route, body).status() == 200
-    }
+    // A practice takes it, just as it was returned.
+    expect json.encode(built) == reply.json_at("plan")
+    body = Practice { plan: playing_only(one_two), opponent: built }
+    for route in ["replay", "series"] { expect practise(ann, route, body).status() == 200 }
   })
 }
 
@@ -738,7 +702,7 @@ test "a new plan changes a stand-in only once it has been played" with scenarios
     before = ann.get(stand_in)
     solo = Steps(steps(wing_run))
     new = Plan { ..simorghs_plan(), patterns: [Pattern { steps: solo }], press: [] }
-    expect ann.put("{path}/plan", json.encode(new)).status() == 204
+    expect save_plan(ann, path, new).status() == 204
     expect before.status() == 200 and ann.get(stand_in).body == before.body
     kill()
     start([])
@@ -765,7 +729,7 @@ fn name_in(report: Reply, script: Str) -> Label? {
 }
 
 fn save_names(coach: TestClient, path: Str, written: [(Label, Str)]) {
-  expect coach.put("{path}/plan", json.encode(plan_naming(written))).status() == 204
+  expect save_plan(coach, path, plan_naming(written)).status() == 204
 }
 
 test "a coach's report on her own team is named from her plan as it stands now" with scenarios {
@@ -855,12 +819,12 @@ test "while a round is overdue, nobody changes her plan or leaves" with scenario
     set_disk_fault(:full)
     wait(10m)
     set_disk_fault(:ok)
-    expect ann.put("{path}/plan", plan_for(one_two)).text_at("error") == "mid_round"
+    expect save_plan(ann, path, playing_only(one_two)).text_at("error") == "mid_round"
     expect ann.delete(team).text_at("error") == "mid_round"
 
     wait(5m)
     referee.audit(replay_of(bo, path, 1), house_plan(), house_plan())
-    expect ann.put("{path}/plan", plan_for(one_two)).status() == 204
+    expect save_plan(ann, path, playing_only(one_two)).status() == 204
   })
 }
 
@@ -869,7 +833,7 @@ test "a coach who deletes her account while a round is overdue takes her plan wi
     with scenarios {
   with_server(() => {
     (ann, bo, path) = start_derby()
-    expect ann.put("{path}/plan", plan_for(one_two)).status() == 204
+    expect save_plan(ann, path, playing_only(one_two)).status() == 204
     set_disk_fault(:full)
     wait(5m)
     set_disk_fault(:ok)
@@ -884,13 +848,13 @@ test "plans that are sent around kick-off count just if they were saved before i
   set_time_limit(5m)
   with_server(() => {
     (ann, bo, path) = start_derby()
-    kick_off = time.parse(ann.get(path).text_at("next_round.kick_off")) else panic("it's a time")
-    sent = json.decode<Plan>(plan_for(one_two))
+    kick_off = next_kick_off(ann.get(path))
+    sent = playing_only(one_two)
     wait(kick_off - Clock.now() - each(1s, 1ms, 0s))
     replies = simulate(only: [], () => {
       tasks.map_index(2, i => {
         began = Clock.now()
-        status = [ann, bo][i].put("{path}/plan", plan_for(one_two)).status()
+        status = save_plan([ann, bo][i], path, sent).status()
         (began, status, Clock.now())
       })
     })
@@ -916,13 +880,13 @@ test "plans that are sent around kick-off count just if they were saved before i
 fn is_played_if_sent(first_kick_off: Moment, after: Duration) -> Bool {
   ann = sign_up("ann")
   path = path_of(found_league(ann))
-  season = ann.post("{path}/season", json.object().put("first_kick_off", first_kick_off).finish())
-  kick_off = time.parse(season.text_at("next_round.kick_off")) else panic("it's a time")
+  season = start_season_at(ann, path, first_kick_off)
+  kick_off = next_kick_off(season)
 
   // `wait` alone can end a little early.
   wait(kick_off + after - 2ms - Clock.now())
   while Clock.now() < kick_off + after { _ = tasks.sleep(10us) }
-  _ = ann.put("{path}/plan", plan_for(one_two))
+  _ = save_plan(ann, path, playing_only(one_two))
   wait(1m)
   ann.get("{team_path(ann, path)}/scouting").contains("fixo runs to d6")
 }
@@ -950,7 +914,7 @@ test "a coach whom the organiser removed can't come back by the old invitation" 
     league = found_league(ann)
     path = path_of(league)
     expect join_league(bo, league, "Homa").status() == 201
-    expect bo.put("{path}/plan", plan_for(one_two)).status() == 204
+    expect save_plan(bo, path, playing_only(one_two)).status() == 204
     expect bo.delete(team_path(ann, path)).status() == 403
     expect ann.delete(team_path(bo, path)).status() == 204
 
@@ -964,7 +928,7 @@ test "a coach who was removed can't see the league by repeating an old request" 
   with_server(() => {
     (ann, bo) = (sign_up("ann"), sign_up("bo"))
     league = found_league(ann)
-    repeater = bo.with_header("idempotency-key", "0b1f6c52-7a0e-4c11-9d57-3e8a2f64c9b0")
+    repeater = with_key(bo, 0)
     for _ in 0..2 {
       expect join_league(repeater, league, "Homa").contains("ann's team")
     }
@@ -978,7 +942,7 @@ test "a coach who left can't see the league by repeating an old request" with sc
   with_server(() => {
     (ann, bo) = (sign_up("ann"), sign_up("bo"))
     league = found_league(ann)
-    repeater = bo.with_header("idempotency-key", "0b1f6c52-7a0e-4c11-9d57-3e8a2f64c9b0")
+    repeater = with_key(bo, 0)
     expect join_league(repeater, league, "Homa").contains("ann's team")
     team = team_path(bo, path_of(league))
     for _ in 0..2 { expect with_key(bo, 1).delete(team).status() == 204 }
@@ -998,7 +962,7 @@ test "however a coach goes, no repeat of hers shows a league again" with scenari
     bos = found_league(with_key(bo, 1))
     expect join_league(with_key(bo, 2), anns, "Homa").status() == 201
     expect join_league(ann, bos, "Simorgh").status() == 201
-    expect with_key(bo, 3).post("{path_of(bos)}/season", "\{}").status() == 201
+    expect start_season_at(with_key(bo, 3), path_of(bos), none).status() == 201
 
     if way == :deletes_account {
       expect bo.delete("/me").status() == 204
@@ -1012,7 +976,7 @@ test "however a coach goes, no repeat of hers shows a league again" with scenari
     repeats = [
       found_league(with_key(outsider, 1)),
       join_league(with_key(outsider, 2), anns, "Homa"),
-      with_key(outsider, 3).post("{path_of(bos)}/season", "\{}"),
+      start_season_at(with_key(outsider, 3), path_of(bos), none),
     ]
 
     for league in [anns, bos] {
@@ -1025,8 +989,8 @@ test "the same fixture in two leagues gets different dice" with scenarios {
   with_server(() => {
     ann = sign_up("ann")
     paths = [path_of(found_league(ann)), path_of(found_league(ann))]
-    season = json.object().put("first_kick_off", Clock.now() + 1m).finish()
-    for path in paths { expect ann.post("{path}/season", season).status() == 201 }
+    kick_off = Clock.now() + 1m
+    for path in paths { expect start_season_at(ann, path, kick_off).status() == 201 }
 
     wait(2m)
     expect replay_of(ann, paths[0], 1) != replay_of(ann, paths[1], 1)
@@ -1037,14 +1001,15 @@ test "the house takes over from a coach who leaves mid-season" with scenarios {
   with_server(() => {
     (ann, bo, path) = start_derby()
     expect ann.delete(team_path(bo, path)).status() == 403
-    expect ann.put("{path}/plan", plan_for(one_two)).status() == 204
+    expect save_plan(ann, path, playing_only(one_two)).status() == 204
+    her_team = team_path(ann, path)
     expect ann.delete("/me").status() == 204
 
     wait(2m)
     league = bo.get(path)
     expect league.json_at("is_organiser") == "true"
       and league.json_at("teams.0.has_coach") == "false"
-    report = bo.get("{path}/teams/{league.text_at("teams.0.id")}/scouting")
+    report = bo.get("{her_team}/scouting")
     expect report.contains("pivot runs to b7") and not report.contains("fixo runs to d6")
 
     expect bo.delete(team_path(bo, path)).status() == 204
@@ -1076,7 +1041,7 @@ test "the largest league plays a whole season, with new plans every week" with s
     expect start_season(ann, path).status() == 201
     for round in 1..=22 {
       coach = log_in("ann")  // A session doesn't last a season.
-      expect coach.put("{path}/plan", json.encode(random_plan(u64(round)))).status() == 204
+      expect save_plan(coach, path, random_plan(u64(round))).status() == 204
       wait(if round == 1 { 2m } else { day * 7 })
       expect matches_played(log_in("ann"), path) == 6 * round
     }
@@ -1094,7 +1059,7 @@ test "the largest league plays a whole season, with new plans every week" with s
 fn set_up_customer(name: Str) -> Customer {
   (coach, spare, friend) = (sign_up(name), log_in(name), sign_up("{name}-friend"))
   path = path_of(found_league(coach))
-  _ = coach.put("{path}/plan", plan_for(one_two))
+  _ = save_plan(coach, path, playing_only(one_two))
   _ = start_season(coach, path)
   wait(2m)
   _ = coach.get("{path}/matches/1/replay?limit=1")

@@ -1,7 +1,7 @@
 import ./court { zone }
 import ./passing { Threat }
 import ./pattern { steps }
-import ./plan { Post, Posts, Tackling, house_plan, random_plan }
+import ./plan { Post, Posts, Tackling, house_plan, playing_only, random_plan }
 import ./referee
 import ./scouting { Film }
 
@@ -78,11 +78,6 @@ test "a match full of red cards keeps the laws, down to three players" {
 }
 
 // Sitting on the ball
-
-// The house plan, but with just this pattern.
-fn playing_only(script: Str) -> Plan {
-  Plan { ..house_plan(), patterns: [Pattern { steps: pattern.Steps(steps(script)) }] }
-}
 
 fn shielding_at_c1() -> Plan {
   var shielding = playing_only("fixo carries to c1")

@@ -1,6 +1,6 @@
 import random
 import ./court { all_zones, zone }
-import ./pattern { Label, Step, Steps, Weight }
+import ./pattern { Label, Step, Steps, Weight, steps }
 
 fn house_plan_with(old_text: Str, new_text: Str) -> Plan {
   json.decode_strict<Plan>(json.encode(house_plan()).replace(old_text, new_text))
@@ -45,6 +45,11 @@ test "the first trigger that fits the cue and the row is the one that fires" {
   expect plan.trigger_for([:pass_to_left], zone("a4")) is none
 }
 
+// The house plan, but with just this pattern.
+pub fn playing_only(script: Str) -> Plan {
+  Plan { ..house_plan(), patterns: [Pattern { steps: Steps(steps(script)) }] }
+}
+
 // Any plan that a coach could send, for the tests of other modules.
 pub fn random_plan(seed: u64) -> Plan {
   var dice = random.new(seed), shirts: List<OutfieldShirt> = [2, 3, 4, 5, 6, 7, 8, 9]
@@ -81,17 +86,17 @@ pub fn random_plan(seed: u64) -> Plan {
 }
 
 fn random_steps(edit dice: random.Rng) -> Steps {
-  var holder = pattern.outfield[dice.below(4)], steps = List<Step>()
+  var holder = pattern.outfield[dice.below(4)], drawn = List<Step>()
   for _ in 0..dice.below(8) {
     other = pattern.outfield.filter(role => role != holder)[dice.below(3)]
     to = all_zones()[dice.below(40)]
     choices: [Step; 3] = [:pass(holder, other), :run(other, to), :carry(holder, to)]
-    steps.push(choices[dice.below(3)])
-    if steps.last() is some(:pass(_, _)) { holder = other }
+    drawn.push(choices[dice.below(3)])
+    if drawn.last() is some(:pass(_, _)) { holder = other }
   }
 
-  steps.push(
+  drawn.push(
     if dice.chance(0.7) { :shoot(holder) } else { :carry(holder, all_zones()[dice.below(40)]) }
   )
-  Steps(steps)
+  Steps(drawn)
 }
