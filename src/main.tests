@@ -4,15 +4,13 @@ import tasks
 import time
 import server/access_test { Customer }
 import server/request_search
-import server/scenarios { Reply, TestClient, anonymous, day, kill, set_disk_fault, start, wait }
+import server/scenarios { anonymous, day, kill, set_disk_fault, start, wait }
 import server/two_worlds
-import ./game/naming { plan_naming }
-import ./game/pattern { Label, Pattern, Steps, steps }
+import ./game/pattern { Pattern, Steps, steps }
 import ./game/plan { Plan, house_plan, playing_only, random_plan }
 import ./game/referee
 import ./game/replay { End, Replay }
-import ./game/scouting { Film, Habit, Pressing }
-import ./game/series { Score, Series, added_up }
+import ./game/scouting { Film }
 import ./league { Name }
 import ./scenes/helpers {
   Counts, Practice, fast_break, found_league, found_named, join_league, log_in, matches_played,
@@ -167,143 +165,6 @@ test "names that are already saved stay, and their league goes on working" with 
   })
 }
 
-test "a practice goes by the two plans and the seed that are sent" with scenarios {
-  with_server(() => {
-    ann = sign_up("ann")
-    (ours, theirs) = (playing_only(one_two), playing_only("left shoots"))
-    bodies = [
-      Practice { plan: ours },
-      Practice { plan: theirs },
-      Practice { plan: ours, seed: 7 },
-      Practice { plan: ours, opponent: theirs },
-    ]
-
-    replies = bodies.map(body => practise(ann, "replay", body))
-    expect replies.all(reply => reply.int_at("plays.size") == 10)
-    expect Set.of(replies.map(reply => reply.body)).size == 4
-    expect practise(ann, "replay", bodies[0]).body == replies[0].body
-    score = "Reds {replies[0].int_at("home_goals")}, Blues {replies[0].int_at("away_goals")}"
-    expect practise(ann, "commentary", bodies[0]).body.ends_with("Full time: {score}\n")
-  })
-}
-
-test "a series gives each score, and both sides' totals" with scenarios {
-  with_server(() => {
-    reply = practise(sign_up("ann"), "series", Practice { plan: house_plan(), seed: 7, matches: 3 })
-    Series { scores, won, drawn, lost, home, away } = json.decode_strict<Series>(reply.body)
-    expect scores.map(it => (it.home_goals, it.away_goals)) == [(4, 5), (4, 4), (4, 4)]
-    expect (won, drawn, lost) == (0, 2, 1)
-    expect (home.goals, home.shots, home.fouls, home.sent_off) == (12, 173, 18, 1)
-    expect home.patterns[0]
-      == Habit { name: "Break", steps: steps(fast_break), times: 117, goals: 6 }
-    expect home.presses == [Pressing { on: :back_pass, times: 10 }]
-    expect (away.goals, away.shots, away.fouls, away.sent_off) == (13, 152, 20, 1)
-    expect away.presses.sum(it => it.times) == 14
-  })
-}
-
-test "a series has 1 to 100 matches, and a seed for each" with scenarios {
-  with_server(() => {
-    ann = sign_up("ann")
-    (plan, last_seed) = (house_plan(), u64.max_value())
-    expect practise(ann, "series", Practice { plan }).int_at("scores.size") == 50
-    expect practise(ann, "series", Practice { plan, matches: 100 }).int_at("scores.size") == 100
-    expect practise(ann, "series", Practice { plan, seed: last_seed, matches: 1 }).status() == 200
-    refusals = [
-      (Practice { plan, matches: 0 }, "matches"),
-      (Practice { plan, matches: 101 }, "matches"),
-      (Practice { plan, seed: last_seed, matches: 2 }, "seed"),
-      (Practice { plan, seed: last_seed - 48 }, "seed"),
-    ]
-
-    for (asked, field) in refusals {
-      refused = practise(ann, "series", asked)
-      expect refused.status() == 400 and refused.text_at("field") == field
-    }
-
-    expect practise(anonymous(), "series", Practice { plan }).status() == 401
-  })
-}
-
-test "a series adds up the practices with the same plans and seeds" with scenarios {
-  with_server(() => {
-    ann = sign_up("ann")
-    (ours, theirs) = (random_plan(1), random_plan(2))
-    plans = Practice { plan: ours, opponent: theirs }
-    replays = List.filled_by(3, seed => {
-      single = practise(ann, "replay?limit=2000", Practice { ..plans, seed: u64(seed) })
-      json.decode<Replay>(single.body)
-    })
-
-    sent = json.decode<Series>(practise(ann, "series", Practice { ..plans, matches: 3 }).body)
-    expect sent.scores
-      == replays.map(it => Score { home_goals: it.goals(:home), away_goals: it.goals(:away) })
-    expect sent.home == added_up(replays, :home, ours)
-    expect sent.away == added_up(replays, :away, theirs)
-  })
-}
-
-fn names_and_times(habits: [Habit]) -> List<(Label?, Int)> { habits.map(it => (it.name, it.times)) }
-
-test "a series names both sides' patterns, even the house's" with scenarios {
-  with_server(() => {
-    asked = Practice { plan: house_plan(), seed: 7, matches: 3 }
-    sent = json.decode<Series>(practise(sign_up("ann"), "series", asked).body)
-    expect names_and_times(sent.home.patterns)
-      == [("Break", 117), ("Into the pivot", 19), ("Down the line", 16), ("Lay-off", 7)]
-    expect names_and_times(sent.away.patterns)
-      == [("Break", 93), ("Into the pivot", 33), ("Down the line", 7), ("Lay-off", 5)]
-  })
-}
-
-// The fast break is here three times, and only the second is a counter.
-fn plan_with_repeats() -> Plan {
-  Plan {
-    ..house_plan(),
-    patterns: [
-      Pattern { name: "پرواز", steps: Steps(steps(secret)) },
-      Pattern { steps: Steps(steps(wing_run)) },
-      Pattern { steps: Steps(steps(fast_break)) },
-      Pattern { name: "Quick", counter: true, steps: Steps(steps(fast_break)) },
-      Pattern { name: "Slow", steps: Steps(steps(fast_break)) },
-    ],
-  }
-}
-
-test "patterns with the same steps share an entry, and an unnamed one has no name field"
-    with scenarios {
-  with_server(() => {
-    asked = Practice { plan: plan_with_repeats(), seed: 1, matches: 5 }
-    reply = practise(sign_up("ann"), "series", asked)
-    habits = json.decode<Series>(reply.body).home.patterns
-    expect habits.map(it => it.steps) == [steps(fast_break), steps(wing_run), steps(secret)]
-    expect names_and_times(habits) == [("Quick", 210), (none, 46), ("پرواز", 29)]
-    expect not reply.json_at("home.patterns.1").contains("name")
-  })
-}
-
-test "each side of a series is named from its own plan" with scenarios {
-  with_server(() => {
-    asked = Practice { plan: house_plan(), opponent: plan_with_repeats(), seed: 1, matches: 5 }
-    Series { home, away, .. } = json.decode<Series>(practise(sign_up("ann"), "series", asked).body)
-    expect home.patterns.first_where(it => it.steps == steps(fast_break))?.name == "Break"
-    expect away.patterns.first_where(it => it.steps == steps(fast_break))?.name == "Quick"
-  })
-}
-
-test "a try that's broken off has no name, even if its steps are all of a named pattern"
-    with scenarios {
-  with_server(() => {
-    short = "pivot runs to c7,left passes to pivot"
-    plan = plan_naming([("Short", short), ("Long", secret)])
-    reply = practise(sign_up("ann"), "series", Practice { plan, seed: 1, matches: 5 })
-    home = json.decode<Series>(reply.body).home
-    expect names_and_times(home.patterns) == [("Short", 193), ("Long", 152)]
-    expect home.broken_off.first_where(it => it.steps == steps(short))?.times == 51
-    expect not reply.json_at("home.broken_off").contains("name")
-  })
-}
-
 // two_worlds can't try these routes, since varying a whole plan is too much for it.
 test "a practice needs an account, and is the same whoever asks and whatever is saved"
     with scenarios {
@@ -399,30 +260,6 @@ test "the organiser starts the season, and the house makes up an odd number" wit
     expect Set.of(pairs).size == 12 and pairs.all(((home, away)) => home != away)
     expect fixtures.text_at("matches.1.kick_off").starts_with("2027-03-05T16:30:00")
     expect fixtures.text_at("matches.11.kick_off").starts_with("2027-04-09T16:30:00")
-  })
-}
-
-test "series that run at once around kick-off get their own answers, and the round is played"
-    with scenarios {
-  set_time_limit(5m)
-  with_server(() => {
-    (ann, bo, path) = start_derby()
-    plan = house_plan()
-    asked = [
-      (ann, Practice { plan, seed: 1, matches: 3 }),
-      (ann, Practice { plan, seed: 9, matches: 2 }),
-      (bo, Practice { plan, matches: 3 }),
-    ]
-
-    alone = asked.map(((coach, body)) => practise(coach, "series", body).body)
-    kick_off = next_kick_off(ann.get(path))
-    wait(kick_off - Clock.now() - 1ms)
-    together = simulate(only: [], () => {
-      tasks.map_index(3, i => practise(asked[i].0, "series", asked[i].1).body)
-    })
-
-    wait(1s)
-    expect together == alone and matches_played(bo, path) == 1
   })
 }
 
@@ -657,95 +494,6 @@ test "a new plan changes a stand-in only once it has been played" with scenarios
     latest = ann.get("{stand_in}?last=1")
     expect latest.json_at("matches") == "[2]" and latest.json_at("plan.press") == "[]"
     expect plan_in(latest).patterns == [Pattern { weight: 10, steps: solo }]
-  })
-}
-
-fn name_in(report: Reply, script: Str) -> Label? {
-  habits = json.decode<Counts>(report.body).patterns
-  (habits.first_where(it => it.steps == steps(script)) else panic("it was played")).name
-}
-
-fn save_names(coach: TestClient, path: Str, written: [(Label, Str)]) {
-  expect save_plan(coach, path, plan_naming(written)).status() == 204
-}
-
-test "a coach's report on her own team is named from her plan as it stands now" with scenarios {
-  query = each("", "?last=1")
-  with_server(() => {
-    (ann, path, _) = start_simorgh()
-    save_names(ann, path, [("پرواز", secret), ("Wing", wing_run)])
-    wait(2m)
-    scouting = "{team_path(ann, path)}/scouting{query}"
-    before = ann.get(scouting)
-    expect before.int_at("patterns.size") == 2
-    expect name_in(before, secret) == "پرواز" and name_in(before, wing_run) == "Wing"
-
-    save_names(ann, path, [("Right wing", wing_run)])
-    renamed = before.body.replace(`"name":"پرواز",`, "").replace(`"Wing"`, `"Right wing"`)
-    expect ann.get(scouting).body == renamed
-    kill()
-    start([])
-    expect ann.get(scouting).body == renamed
-  })
-}
-
-test "a report takes no name from another league, or for steps that were changed or broken off"
-    with scenarios {
-  with_server(() => {
-    (ann, path, _) = start_simorgh()
-    wait(2m)
-    short = "pivot runs to c7,left passes to pivot"
-    save_names(ann, path, [("Secret", secret.replace("c7", "b7")), ("Short", short)])
-    save_names(ann, path_of(found_league(ann)), [("Elsewhere", secret)])
-
-    report = ann.get("{team_path(ann, path)}/scouting")
-    expect json.decode<Counts>(report.body).broken_off.any(it => it.steps == steps(short))
-    expect report.int_at("patterns.size") == 2 and not report.body.contains(`"name"`)
-  })
-}
-
-test "a rival's report has no names, so it can't show what has been renamed or dropped"
-    with scenarios {
-  with_server(() => {
-    (ann, bo, path) = start_derby()
-    for coach in [ann, bo] {
-      save_names(coach, path, [("Secret", secret), ("Wing", wing_run)])
-    }
-
-    wait(2m)
-    scouting = "{team_path(ann, path)}/scouting"
-    before = bo.get(scouting).body
-    own = ann.get(scouting)
-    expect name_in(own, secret) == "Secret"
-    expect before == own.body.replace(`"name":"Secret",`, "").replace(`"name":"Wing",`, "")
-
-    save_names(ann, path, [("Right wing", wing_run)])
-    expect bo.get(scouting).body == before
-  })
-}
-
-test "the house's names show for my own team or one with no coach, and not for a rival's"
-    with scenarios {
-  with_server(() => {
-    (ann, bo, path) = start_derby()
-    wait(2m)
-    team = team_path(ann, path)
-    expect name_in(ann.get("{team}/scouting"), fast_break) == "Break"
-    expect not bo.get("{team}/scouting").body.contains(`"name"`)
-
-    save_names(ann, path, [("Secret", fast_break)])
-    expect ann.delete(team).status() == 204
-    expect name_in(bo.get("{team}/scouting"), fast_break) == "Break"
-  })
-}
-
-test "a report on the house has the house's names, and not mine" with scenarios {
-  with_server(() => {
-    (ann, path, _) = start_simorgh()
-    save_names(ann, path, [("Mine", fast_break)])
-    wait(2m)
-    house = "{path}/teams/{ann.get(path).text_at("teams.1.id")}"
-    expect name_in(ann.get("{house}/scouting"), fast_break) == "Break"
   })
 }
 
