@@ -5,8 +5,8 @@ import server/scenarios { anonymous, kill, start, wait }
 import ../game/plan { Plan, house_plan, playing_only }
 import ../main { with_server }
 import ./helpers {
-  found_league, join_league, one_two, path_of, save_plan, sign_up, start_derby, start_season_at,
-  team_path, with_key,
+  found_league, join_league, next_kick_off, one_two, path_of, save_plan, sign_up, start_derby,
+  start_season_at, team_path, with_key,
 }
 
 // Founding and joining
@@ -73,6 +73,43 @@ test "a coach whom the organiser removed can't come back by the old invitation" 
     expect bo.get(path).status() == 404 and join_league(bo, league, "Homa").status() == 404
     expect join_league(bo, ann.get(path), "Homa").status() == 201
     expect json.decode<Plan>(bo.get("{path}/plan").body) == house_plan()
+  })
+}
+
+test "when the founder leaves, the next coach is the organiser and starts the season"
+    with scenarios {
+  with_server(() => {
+    (ann, bo, cy) = (sign_up("ann"), sign_up("bo"), sign_up("cy"))
+    league = found_league(ann)
+    path = path_of(league)
+    for coach in [bo, cy] {
+      expect join_league(coach, league, coach.name).status() == 201
+    }
+
+    too_soon = start_season_at(bo, path, none)
+    expect too_soon.status() == 403 and too_soon.text_at("error") == "not_organiser"
+    not_hers = bo.delete(team_path(cy, path))
+    expect not_hers.status() == 403 and not_hers.text_at("error") == "not_your_team"
+
+    expect ann.delete(team_path(ann, path)).status() == 204
+    shown = bo.get(path)
+    expect shown.json_at("is_organiser") == "true" and shown.int_at("teams.size") == 2
+    expect shown.text_at("teams.0.name") == "bo" and shown.text_at("teams.1.name") == "cy"
+    expect join_league(sign_up("di"), league, "Homa").status() == 404
+
+    // Starting needs a body, and with an empty one the first kick-off is a week away.
+    expect bo.post("{path}/season", "").status() == 400
+    asked_at = Moment.from_ms(Clock.now().ms())
+    started = start_season_at(bo, path, none)
+    expect started.status() == 201 and not started.body.contains("invitation")
+    expect started.int_at("next_round.number") == 1
+    expect asked_at <= next_kick_off(started) - 168h <= Clock.now()
+
+    expect bo.get("{path}/matches/1/commentary").status() == 404
+    report = bo.get("{team_path(cy, path)}/scouting?last=5")
+    expect report.status() == 200
+    expect report.body
+      == `{"team":"cy","matches":[],"patterns":[],"broken_off":[],"lanes":[],"presses":[]}`
   })
 }
 

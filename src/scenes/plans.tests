@@ -1,6 +1,8 @@
 // Reading and saving a coach's own plan.
 import json
 import server/scenarios
+import ../game/naming { plan_naming }
+import ../game/pattern { Label }
 import ../game/plan { Plan, house_plan, playing_only }
 import ../main { with_server }
 import ./helpers { found_league, one_two, path_of, save_plan, sign_up }
@@ -18,5 +20,20 @@ test "a coach starts with the house plan, and writes her own" with scenarios {
     refused = ann.put("{path}/plan", unplayable)
     expect refused.status() == 400 and refused.text_at("field") == "patterns[0].steps"
     expect save_plan(sign_up("bo"), path, playing_only(one_two)).status() == 404
+  })
+}
+
+// A Persian letter takes two bytes.
+test "a pattern's name has up to 120 bytes, and a refused plan isn't saved" with scenarios {
+  with_server(() => {
+    ann = sign_up("ann")
+    path = path_of(found_league(ann))
+    name = "پ".repeat(60)
+    longest = plan_naming([(Label(name), one_two)])
+    expect save_plan(ann, path, longest).status() == 204
+
+    refused = ann.put("{path}/plan", json.encode(longest).replace(name, name + "پ"))
+    expect refused.status() == 400 and refused.text_at("field") == "patterns[0].name"
+    expect json.decode<Plan>(ann.get("{path}/plan").body) == longest
   })
 }

@@ -1,9 +1,9 @@
 // Practices, singly and in a series.
 import json
 import tasks
-import server/scenarios { anonymous, wait }
-import ../game/pattern { steps }
-import ../game/plan { house_plan, playing_only, random_plan }
+import server/scenarios { TestClient, anonymous, wait }
+import ../game/pattern { Role, steps }
+import ../game/plan { Plan, Trigger, house_plan, playing_only, random_plan }
 import ../game/replay { Replay }
 import ../game/scouting { Habit, Pressing }
 import ../game/series { Score, Series, added_up }
@@ -31,6 +31,58 @@ test "a practice goes by the two plans and the seed that are sent" with scenario
     expect practise(ann, "replay", bodies[0]).body == replies[0].body
     score = "Reds {replies[0].int_at("home_goals")}, Blues {replies[0].int_at("away_goals")}"
     expect practise(ann, "commentary", bodies[0]).body.ends_with("Full time: {score}\n")
+  })
+}
+
+test "the commentary tells passes, presses, changes, fouls and goals" with scenarios {
+  with_server(() => {
+    reply = practise(sign_up("ann"), "commentary", Practice { plan: house_plan(), seed: 7 })
+    lines = reply.body.lines()
+    expect lines[..6] == [
+      "Reds v Blues",
+      "",
+      "Reds have the ball.",
+      "00:06 Elham (5) at c6 finds Bahar (3) at a4 through traffic (14% risk).",
+      "00:06 Blues press on the back pass.",
+      "00:09 Bahar (3) at a4 looks for Elham (5) at c6 through traffic (13% risk), and Nasim (4) cuts it out.",
+    ]
+
+    expect lines.has("06:15 Blues bring on Sahar (7) for Mahsa (3).")
+    expect lines.has("19:00 Foul by Nasim (4), which makes 6 for Blues this half. Yellow card.")
+
+    first_goal = lines.find_where(line => line.contains("GOAL!")) else panic("someone scored")
+    expect lines[first_goal] == "08:27 Jaleh (9) at c6 shoots. GOAL!"
+    expect lines[first_goal + 1] == "      Reds 1, Blues 0"
+  })
+}
+
+test "a replay's page has 1 to 2000 plays, and one past the end has just the score" with scenarios {
+  with_server(() => {
+    (ann, asked) = (sign_up("ann"), Practice { plan: house_plan(), seed: 7 })
+    for limit in [0, 2001] {
+      refused = practise(ann, "replay?limit={limit}", asked)
+      expect refused.status() == 400 and refused.text_at("field") == "limit"
+    }
+
+    past_the_end = practise(ann, "replay?from=9999", asked)
+    expect past_the_end.status() == 200
+    expect past_the_end.body == `{"home_goals":4,"away_goals":5,"plays":[]}`
+  })
+}
+
+// The whole replay against the house plan, changed to press on a turnover with this cut.
+fn replay_against_cut(coach: TestClient, cut: Role?) -> Replay {
+  opponent = Plan { ..house_plan(), press: [Trigger { on: :turnover, cut }] }
+  reply = practise(coach, "replay?limit=2000", Practice { plan: house_plan(), opponent, seed: 7 })
+  json.decode<Replay>(reply.body)
+}
+
+test "cutting the lane to the keeper is the same as cutting none" with scenarios {
+  with_server(() => {
+    ann = sign_up("ann")
+    uncut = replay_against_cut(ann, none)
+    expect replay_against_cut(ann, :keeper) == uncut
+    expect replay_against_cut(ann, :pivot) != uncut
   })
 }
 
