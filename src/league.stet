@@ -2,7 +2,7 @@
 import codec
 import error
 import unicode
-import ./names
+import ./team_names
 import ./schedule
 
 pub type Name = Text
@@ -27,7 +27,7 @@ fn may_be_in_name(c: Char) -> Bool {
 }
 
 // What a coach may call a new league or team. A saved Name may be from before this rule.
-pub type NewName = Name where names.has_letter_or_digit(it), "must have a letter or a digit"
+pub type NewName = Name where team_names.has_letter_or_digit(it), "must have a letter or a digit"
 
 const max_teams = 12
 pub const house_team_name: Name = "House Five"
@@ -119,8 +119,8 @@ pub fn League.add_team(edit self, id: Str, name: NewName, coach: Str) {
   claim succeeds
     == ((old self).team_of(coach) is none
       and (old @teams).size < 12
-      and names.key(name) != names.key(house_team_name)
-      and (every rival in old @teams { names.key(name) != names.key(rival.name) }))
+      and team_names.key(name) != team_names.key(house_team_name)
+      and (every rival in old @teams { team_names.key(name) != team_names.key(rival.name) }))
 
   // Her name is kept as she typed it, and nobody else's changes.
   claim if succeeds { @teams == old @teams + [Team { id, name, coach }] }
@@ -133,8 +133,8 @@ pub fn League.add_team(edit self, id: Str, name: NewName, coach: Str) {
     fail error.conflict("The league is full.", code: "league_full")
   }
 
-  taken = @teams.map(team => names.key(team.name)) + [names.key(house_team_name)]
-  if taken.has(names.key(name)) {
+  taken = @teams.map(team => team_names.key(team.name)) + [team_names.key(house_team_name)]
+  if taken.has(team_names.key(name)) {
     fail error.conflict("Another team has that name.", code: "name_taken")
   }
 

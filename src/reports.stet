@@ -6,7 +6,7 @@ import server/private_rows
 import server/store
 import server/verbs { Verbs }
 import ./access
-import ./game/naming
+import ./game/pattern_names
 import ./game/plan { Plan }
 import ./game/replay { End, Replay }
 import ./game/scouting { Film, Habit, Lane, Pressing }
@@ -46,9 +46,9 @@ pub fn report_for(state: State, caller: SignedIn<Text>, id: Str, team: Str, span
 }
 
 fn report(team_name: Str, chosen: [(Int, End)], films: [Film], known: Plan?) -> Report {
-  claim naming.differ_only_in_names(result.patterns, scouting.habits(films, :pattern))
+  claim pattern_names.differ_only_in_names(result.patterns, scouting.habits(films, :pattern))
   claim every habit in result.patterns {
-    if known is some(plan) { naming.has_right_name(habit, plan) } else { habit.name is none }
+    if known is some(plan) { pattern_names.has_right_name(habit, plan) } else { habit.name is none }
   }
 
   claim every habit in result.broken_off { habit.name is none }
@@ -57,7 +57,7 @@ fn report(team_name: Str, chosen: [(Int, End)], films: [Film], known: Plan?) -> 
   Report {
     team: team_name,
     matches: chosen.map(((number, _)) => number),
-    patterns: if known is some(plan) { naming.named(habits, plan) } else { habits },
+    patterns: if known is some(plan) { pattern_names.named(habits, plan) } else { habits },
     broken_off: scouting.habits(films, :broken_off),
     lanes: scouting.lanes(films),
     presses: scouting.presses(films),

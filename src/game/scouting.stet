@@ -7,7 +7,7 @@ import ./replay { End, Kind, Play, Replay, steps_in }
 // A match, and which end the scouted team played at.
 pub data Film { end: End, replay: Replay }
 
-// A habit is counted without a name. Only `naming.named` gives it one.
+// A habit is counted without a name. Only `pattern_names.named` gives it one.
 pub data Habit { name: Label? = none, steps: List<Step>, times: Int, goals: Int }
 
 // The sequences of steps that the team played in this kind of play, commonest first.

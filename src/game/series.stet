@@ -1,7 +1,7 @@
 // Plays the same two plans on a run of seeds, and adds the matches up.
 import json { Json }
 import ./engine
-import ./naming
+import ./pattern_names
 import ./pattern { Step }
 import ./plan { Plan }
 import ./replay { Action, End, Kind, Play, Replay }
@@ -86,7 +86,7 @@ spec fn adds_up(totals: Totals, singles: [Replay], end: End) -> Bool {
 }
 
 spec fn is_named_from(totals: Totals, plan: Plan) -> Bool {
-  totals.patterns.all(habit => naming.has_right_name(habit, plan))
+  totals.patterns.all(habit => pattern_names.has_right_name(habit, plan))
     and totals.broken_off.all(habit => habit.name is none)
 }
 
@@ -172,7 +172,7 @@ fn Counter.totals(self, plan: Plan, goals: Int) -> Totals {
     shots: @shots,
     fouls: @fouls,
     sent_off: @sent_off,
-    patterns: naming.named(@notebook.patterns(), plan),
+    patterns: pattern_names.named(@notebook.patterns(), plan),
     broken_off: @notebook.broken_off(),
     lanes: @notebook.lanes(),
     presses: @notebook.presses(),

@@ -1,4 +1,4 @@
-import ./naming { slowly_named }
+import ./pattern_names { slowly_named }
 import ./plan { random_plan }
 import ./scouting { Film }
 import ./tackling { Card }

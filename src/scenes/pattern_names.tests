@@ -1,7 +1,7 @@
 // Which plan a pattern's name comes from, in a series and in a scouting report.
 import json
 import server/scenarios { Reply, TestClient, kill, start, wait }
-import ../game/naming { plan_naming }
+import ../game/pattern_names { plan_naming }
 import ../game/pattern { Label, Pattern, Steps, steps }
 import ../game/plan { Plan, house_plan }
 import ../game/scouting { Habit }

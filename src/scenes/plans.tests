@@ -1,7 +1,7 @@
 // Reading and saving a coach's own plan.
 import json
 import server/scenarios
-import ../game/naming { plan_naming }
+import ../game/pattern_names { plan_naming }
 import ../game/pattern { Label }
 import ../game/plan { Plan, house_plan, playing_only }
 import ../main { with_server }
