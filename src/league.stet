@@ -1,36 +1,10 @@
 // A league: its teams, who coaches them, and its fixtures.
 import codec
 import error
-import unicode
-import ./team_names
 import ./schedule
-
-pub type Name = Text
-  where not has_direction_control(it), "can't have an invisible direction control",
-    is_name(it), "must be 1 to 60 characters on one line"
-
-// These can make a name read backwards, and so pass for a rival's.
-fn has_direction_control(text: Str) -> Bool {
-  text.char_list().any(c => c is '\u{202a}'..='\u{202e}' | '\u{2066}'..='\u{2069}')
-}
-
-fn is_name(text: Str) -> Bool {
-  1 <= text.char_count() <= 60
-    and not unicode.trim(text).is_empty()
-    and text.char_list().all(may_be_in_name)
-}
-
-// Persian is written with the zero-width non-joiner, and pasted with direction marks, so a name may
-// have those.
-fn may_be_in_name(c: Char) -> Bool {
-  c is '\u{200c}' | '\u{200e}' | '\u{200f}' | '\u{61c}' or not c.is_unsafe_to_print()
-}
-
-// What a coach may call a new league or team. A saved Name may be from before this rule.
-pub type NewName = Name where team_names.has_letter_or_digit(it), "must have a letter or a digit"
+import ./team_names { Name, NewName, house_team_name }
 
 const max_teams = 12
-pub const house_team_name: Name = "House Five"
 
 // A team with no coach plays by the house plan.
 pub data Team { id: Text, name: Name, coach: Text? }
@@ -133,8 +107,7 @@ pub fn League.add_team(edit self, id: Str, name: NewName, coach: Str) {
     fail error.conflict("The league is full.", code: "league_full")
   }
 
-  taken = @teams.map(team => team_names.key(team.name)) + [team_names.key(house_team_name)]
-  if taken.has(team_names.key(name)) {
+  if team_names.is_taken(name, @teams.map(team => team.name)) {
     fail error.conflict("Another team has that name.", code: "name_taken")
   }
 

@@ -4,8 +4,9 @@ import json { Json }
 import server/http { Created, Reply, Request, Response, SignedIn }
 import server/verbs { Verbs }
 import ./access
-import ./league { League, NewName, Round, new_invitation }
+import ./league { League, Round, new_invitation }
 import ./state { State, database }
+import ./team_names { NewName }
 
 pub fn add_routes(edit router: http.Router<Text>) {
   router.write("POST /leagues", found)
@@ -42,7 +43,7 @@ pub fn view(id: Str, league: League, coach: Str) -> LeagueView {
   }
 }
 
-data NewLeague is Json { name: NewName, team: NewName }
+pub data NewLeague is Json { name: NewName, team: NewName }
 
 fn found(caller: SignedIn<Text>, request: Request, new: NewLeague) -> Response {
   database.write(request, caller, (state, tx) => {
@@ -54,8 +55,8 @@ fn found(caller: SignedIn<Text>, request: Request, new: NewLeague) -> Response {
   })
 }
 
-type Invitation = Text where it.size <= 64
-data NewTeam is Json { invitation: Invitation, name: NewName }
+pub type Invitation = Text where it.size <= 64
+pub data NewTeam is Json { invitation: Invitation, name: NewName }
 
 fn join(caller: SignedIn<Text>, request: Request, new: NewTeam) -> Response {
   database.write(request, caller, (state, tx) => {

@@ -4,9 +4,10 @@ import server/saved_state { Tx }
 import ./access
 import ./game/engine
 import ./game/replay { Replay }
-import ./league { Fixture, League, Result, Round, Team, house_team_name }
+import ./league { Fixture, League, Result, Round, Team }
 import ./schedule
 import ./state { State }
+import ./team_names { house_team_name }
 
 // The house makes up an odd number of teams, so that nobody sits out a week.
 pub fn start(

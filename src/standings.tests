@@ -1,4 +1,5 @@
-import ./league { Name, Result }
+import ./league { Result }
+import ./team_names { Name }
 
 fn played(home: Str, home_goals: Int, away_goals: Int, away: Str) -> Fixture {
   Fixture {

@@ -10,8 +10,9 @@ import ../game/pattern { Pattern, Steps, steps }
 import ../game/plan { Plan, Post, Posts, Trigger, house_plan }
 import ../game/replay { Replay }
 import ../game/scouting { Habit, Lane, Pressing }
-import ../league { Name, Result, Round }
+import ../league { Result, Round }
 import ../state { State, database }
+import ../team_names { Name }
 
 // Coaches
 
