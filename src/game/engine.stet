@@ -1,7 +1,8 @@
 // Plays a match, one three-second beat at a time. The same plans and seed give the same replay.
 import random
+import ./contests { Roll }
 import ./court { Zone }
-import ./passing { Roll }
+import ./passing
 import ./pattern { Pattern, Role, Step }
 import ./plan { Cue, Plan, Trigger }
 import ./positions { Positions, Seen }

@@ -1,9 +1,9 @@
 import ./court { zone }
-import ./passing { Threat }
 import ./pattern { steps }
 import ./plan { Post, Posts, Tackling, house_plan, playing_only, random_plan }
 import ./referee
 import ./scouting { Film }
+import ./threats { Threat }
 
 fn events_of(played: Replay) -> List<Event> { played.plays.flat_map(stretch => stretch.events) }
 

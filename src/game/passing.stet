@@ -1,14 +1,11 @@
 // Judges a pass from the players' positions and one roll of the dice.
-import ./court { Cover, Zone }
+import ./contests { Roll, skill }
+import ./court { Zone }
 import ./pattern { Role }
 import ./plan { Percent }
 import ./positions { Seen }
 import ./squad { Shirt, ratings }
-
-pub type Roll = Int where 0 <= it <= 99
-
-// A defender who could reach the ball, and how many of the hundred rolls she does so on.
-pub data Threat { shirt: Shirt, cover: Cover, chance: Percent }
+import ./threats { Threat }
 
 pub type Outcome = completed | stray | intercepted
 
@@ -24,128 +21,16 @@ pub data Pass {
   taken_by: Shirt?,
 }
 
-// What a rating is worth in the player's present form.
-pub fn skill(rating: Percent, player: Seen) -> Percent { Percent(rating * player.form / 100) }
-
-// Scales a chance by how the defender's tackling compares with her opponent's skill.
-pub fn contest(chance: Percent, defender: Seen, opposing_skill: Percent) -> Percent {
-  claim if chance >= 4 { result >= 1 }
-
-  min(
-    chance * (50 + skill(ratings(defender.shirt).tackling, defender)) / (50 + opposing_skill),
-    100,
-  )
-}
-
-table usual_chance(cover: Cover) -> Percent {
-  :in_lane     => 45
-  :on_target   => 12
-  :on_ball     => 6
-  :beside_lane => 5
-}
-
-pub fn threats(ball: Zone, target: Zone, kicker_skill: Percent, defenders: [Seen]) -> List<Threat> {
-  require defenders.size <= 5
-  claim are_the_threats(result, ball, target, defenders) and fit_the_dice(result, 0)
-
-  found = defenders.filter_map(defender => {
-    cover = try court.cover(ball, target, defender.zone)
-    chance = contest(usual_chance(cover), defender, kicker_skill)
-    Threat { shirt: defender.shirt, cover, chance }
-  })
-
-  prove if kicker_skill > 75 { are_between(found, 1, 50) } else { are_between(found, 2, 100) }
-  share_rolls(found)
-}
-
-// Chances that add up to more than 100 become shares of 100, rounded down. The rolls left over go
-// one each to the defenders in order, once any who would have none has had hers.
-fn share_rolls(take found: List<Threat>) -> List<Threat> {
-  proved require found.size <= 5 and (are_between(found, 1, 50) or are_between(found, 2, 100))
-  claim fit_the_dice(result, 0) and result.size == (old found).size
-  claim every i, threat in old found {
-    result[i].shirt == threat.shirt and result[i].cover == threat.cover
-  }
-
-  total = found.sum(threat => Int(threat.chance))
-  if total <= 100 { return found }
-
-  proof leaves_a_roll_each(found, total, if are_between(found, 1, 50) { 1 } else { 2 })
-  var shares = found.map(threat => Threat { ..threat, chance: max(threat.chance * 100 / total, 1) })
-  var spare = 100 - shares.sum(share => Int(share.chance))
-  for i, threat in found {
-    invariant spare >= 0 and fit_the_dice(shares, spare)
-
-    if spare > 0 and threat.chance * 100 >= total {
-      shares[i].chance += 1
-      spare -= 1
-    }
-  }
-
-  shares
-}
-
-spec fn are_between(found: [Threat], least: Int, most: Int) -> Bool {
-  every threat in found { least <= threat.chance <= most }
-}
-
-// Every threat is a defender who covers the lane, and every such defender is a threat that counts.
-spec fn are_the_threats(found: [Threat], ball: Zone, target: Zone, defenders: [Seen]) -> Bool {
-  (every threat in found {
-    defenders.any(defender => {
-      defender.shirt == threat.shirt and court.cover(ball, target, defender.zone) == threat.cover
-    })
-  })
-    and (every defender in defenders {
-      if court.cover(ball, target, defender.zone) is some(cover) {
-        found.any(
-          threat => threat.shirt == defender.shirt and threat.cover == cover and threat.chance >= 1
-        )
-      }
-    })
-}
-
-// The defender whose share of the rolls this one falls in.
-pub fn taker(found: [Threat], roll: Roll) -> Shirt? {
-  claim is_taker(result, found, roll)
-
-  var left: Int = roll
-  for threat in found {
-    if left < threat.chance { return threat.shirt }
-    left -= threat.chance
-  }
-
-  none
-}
-
-// The lowest rolls go to the threats in order, as many to each as her chance, and they get no
-// others.
-pub spec fn is_taker(taken_by: Shirt?, found: [Threat], roll: Int) -> Bool {
-  (taken_by is not none) == (roll < rolls_of(found))
-    and (if taken_by is some(shirt) { found.any(threat => threat.shirt == shirt) })
-    and (every i in 0..found.size {
-      if 0 <= roll - rolls_of(found[..i]) < found[i].chance { taken_by == found[i].shirt }
-    })
-}
-
-pub spec fn rolls_of(found: [Threat]) -> Int { found.sum(threat => threat.chance) }
-
-// Every threat has a roll, and the dice have all the rolls that they and this other chance are
-// shown.
-pub spec fn fit_the_dice(found: [Threat], other_chance: Int) -> Bool {
-  (every threat in found { threat.chance >= 1 }) and rolls_of(found) + other_chance <= 100
-}
-
 pub fn judge(passer: Seen, receiver: Seen, defenders: [Seen], roll: Roll) -> Pass {
   claim result.from == passer.role and result.to == receiver.role and result.roll == roll
   claim is_fair(result, passer.zone, receiver.zone, defenders)
 
   passing = skill(ratings(passer.shirt).passing, passer)
-  found = threats(passer.zone, receiver.zone, passing, defenders)
+  found = threats.to_kick(passer.zone, receiver.zone, passing, defenders)
   danger = found.sum(threat => Int(threat.chance))
   inaccuracy = passer.zone.distance(receiver.zone) * (110 - passing) / 30
   stray_chance = Percent(min(inaccuracy, 100 - danger))
-  taken_by = taker(found, roll)
+  taken_by = threats.taker(found, roll)
   outcome: Outcome = if taken_by is not none {
     :intercepted
   } else if roll < danger + stray_chance {
@@ -168,36 +53,10 @@ pub fn judge(passer: Seen, receiver: Seen, defenders: [Seen], roll: Roll) -> Pas
 // The pass was judged from these defenders: its threats are theirs, and each outcome comes on just
 // as many rolls as its chance says.
 pub spec fn is_fair(pass: Pass, ball: Zone, target: Zone, defenders: [Seen]) -> Bool {
-  danger = rolls_of(pass.threats)
-  are_the_threats(pass.threats, ball, target, defenders)
-    and fit_the_dice(pass.threats, pass.stray_chance)
-    and is_taker(pass.taken_by, pass.threats, pass.roll)
+  danger = threats.rolls_of(pass.threats)
+  threats.are_the_threats(pass.threats, ball, target, defenders)
+    and threats.fit_the_dice(pass.threats, pass.stray_chance)
+    and threats.is_taker(pass.taken_by, pass.threats, pass.roll)
     and (pass.outcome == :intercepted) == (pass.roll < danger)
     and (pass.outcome == :completed) == (pass.roll >= danger + pass.stray_chance)
-}
-
-// Among five defenders, none of whom has over 50 times another's chance, rounding down leaves a
-// roll for each who would have none.
-proof fn leaves_a_roll_each(found: [Threat], total: Int, least: Int) {
-  require found.size <= 5, total == rolls_of(found), total > 100
-  require 1 <= least <= 2, are_between(found, least, 50 * least)
-
-  claim found.sum(threat => max(threat.chance * 100 / total, 1)) <= 100
-
-  // `left_out` defenders round down to 0. The more there are, the smaller the total has to be, and
-  // so the less it costs to give each a roll.
-  left_out = found.count(threat => threat.chance * 100 < total)
-  bounds_by_left_out(found, total, least)
-  prove left_out * (total - 100 * least) < total
-}
-
-proof fn bounds_by_left_out(found: [Threat], total: Int, least: Int) {
-  require 100 < total <= 500, 1 <= least <= 2, are_between(found, least, 50 * least)
-
-  spec left_out = found.count(threat => threat.chance * 100 < total)
-  claim rolls_of(found) <= 4 * left_out + 50 * least * (found.size - left_out)
-  claim total * found.sum(threat => max(threat.chance * 100 / total, 1))
-    <= 100 * rolls_of(found) + left_out * (total - 100 * least)
-
-  if found.size > 0 { bounds_by_left_out(found[..found.size - 1], total, least) }
 }

@@ -2,7 +2,6 @@
 // It shares only the players' ratings with the engine, and its lanes are the plain geometry in
 // court.tests.
 import ./court { Zone, measured_cover, zone }
-import ./passing { Threat }
 import ./pattern { Role }
 import ./plan { Cue, Percent, Plan }
 import ./positions { Seen, Side }
@@ -10,6 +9,7 @@ import ./replay { End, Event, Replay, Substitution }
 import ./shooting { Kick }
 import ./spectator
 import ./squad { Shirt, ratings }
+import ./threats { Threat }
 
 // What the referee has noted about one team.
 data Book {

@@ -1,10 +1,11 @@
 // Judges a shot. Defenders block it just as they cut out a pass, and the keeper faces what's left.
+import ./contests { Roll, skill }
 import ./court { Zone }
-import ./passing { Roll, Threat, skill }
 import ./pattern { Role }
 import ./plan { Percent }
 import ./positions { Seen }
 import ./squad { Shirt, ratings }
+import ./threats { Threat }
 
 pub type Kick = open_play | free_kick | penalty | ten_metres
 pub type Finish = goal | blocked | saved | wide
@@ -43,8 +44,8 @@ pub fn judge(shooter: Seen, kick: Kick, defenders: [Seen], roll: Roll) -> Shot {
   shooting = skill(ratings(shooter.shirt).shooting, shooter)
   is_unopposed = kick is :penalty | :ten_metres
   blockers = defenders.filter(defender => not is_unopposed and defender.role != :keeper)
-  threats = passing.threats(shooter.zone, court.their_goal, shooting, blockers)
-  blocked = threats.sum(threat => Int(threat.chance))
+  found = threats.to_kick(shooter.zone, court.their_goal, shooting, blockers)
+  blocked = found.sum(threat => Int(threat.chance))
 
   usual = match kick {
     :penalty => 70
@@ -56,7 +57,7 @@ pub fn judge(shooter: Seen, kick: Kick, defenders: [Seen], roll: Roll) -> Shot {
   }
 
   goal_chance = Percent(usual * (50 + shooting) / 120 * (100 - blocked) / 100)
-  taken_by = passing.taker(threats, roll)
+  taken_by = threats.taker(found, roll)
   outcome: Finish = if taken_by is not none {
     :blocked
   } else if roll < blocked + goal_chance {
@@ -67,14 +68,14 @@ pub fn judge(shooter: Seen, kick: Kick, defenders: [Seen], roll: Roll) -> Shot {
     :wide
   }
 
-  Shot { by: shooter.role, kick, threats, goal_chance, roll, outcome, taken_by }
+  Shot { by: shooter.role, kick, threats: found, goal_chance, roll, outcome, taken_by }
 }
 
 // Each block, and a goal, comes on just as many rolls as its chance says.
 pub spec fn is_fair(shot: Shot) -> Bool {
-  blocks = passing.rolls_of(shot.threats)
-  passing.fit_the_dice(shot.threats, shot.goal_chance)
-    and passing.is_taker(shot.taken_by, shot.threats, shot.roll)
+  blocks = threats.rolls_of(shot.threats)
+  threats.fit_the_dice(shot.threats, shot.goal_chance)
+    and threats.is_taker(shot.taken_by, shot.threats, shot.roll)
     and (shot.outcome == :blocked) == (shot.roll < blocks)
     and (shot.outcome == :goal) == (blocks <= shot.roll < blocks + shot.goal_chance)
 }

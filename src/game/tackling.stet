@@ -1,6 +1,6 @@
 // Judges a challenge for the ball, and what a foul leads to.
+import ./contests { Roll, contest, skill }
 import ./court { Zone }
-import ./passing { Roll }
 import ./plan { Percent, Tackling }
 import ./positions { Seen }
 import ./shooting { Kick }
@@ -26,9 +26,9 @@ pub fn judge(
   is_pressing: Bool,
   roll: Roll,
 ) -> Challenge {
-  control = passing.skill(ratings(holder.shirt).passing, holder)
+  control = skill(ratings(holder.shirt).passing, holder)
   usual = Percent(odds(style).win + if is_pressing { 8 } else { 0 })
-  win = passing.contest(usual, defender, control)
+  win = contest(usual, defender, control)
   foul = odds(style).foul * (200 - defender.energy) / 100
   if roll < win { :won } else if roll < win + foul { :foul } else { :evaded }
 }
