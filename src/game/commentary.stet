@@ -6,6 +6,7 @@ import ./positions { Side }
 import ./replay { End, Event, Foul, Move, Replay, Substitution }
 import ./shooting { Kick, Shot }
 import ./squad { Shirt }
+import ./threats
 
 const given_names = """
   Afsaneh Arezoo Bahar Darya Elham Fereshteh Golnaz Haleh Jaleh
@@ -74,7 +75,7 @@ fn describe_pass(pass: Pass, attack: Side, us: Club, them: Club) -> Text {
   (passer, receiver) = (us.in_role(attack, pass.from), us.in_role(attack, pass.to))
 
   // In an old replay the chances may add up to more than 100.
-  risk = min(pass.threats.sum(threat => Int(threat.chance)), 100)
+  risk = min(threats.total_chance(pass.threats), 100)
   lane = if risk == 0 { "down an open lane" } else { "through traffic ({risk}% risk)" }
   if pass.taken_by is some(shirt) {
     "{passer} looks for {receiver} {lane}, and {them.player(shirt)} cuts it out."

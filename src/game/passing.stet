@@ -27,7 +27,7 @@ pub fn judge(passer: Seen, receiver: Seen, defenders: [Seen], roll: Roll) -> Pas
 
   passing = skill(ratings(passer.shirt).passing, passer)
   found = threats.to_kick(passer.zone, receiver.zone, passing, defenders)
-  danger = found.sum(threat => Int(threat.chance))
+  danger = threats.total_chance(found)
   inaccuracy = passer.zone.distance(receiver.zone) * (110 - passing) / 30
   stray_chance = Percent(min(inaccuracy, 100 - danger))
   taken_by = threats.taker(found, roll)

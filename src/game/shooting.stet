@@ -45,7 +45,7 @@ pub fn judge(shooter: Seen, kick: Kick, defenders: [Seen], roll: Roll) -> Shot {
   is_unopposed = kick is :penalty | :ten_metres
   blockers = defenders.filter(defender => not is_unopposed and defender.role != :keeper)
   found = threats.to_kick(shooter.zone, court.their_goal, shooting, blockers)
-  blocked = found.sum(threat => Int(threat.chance))
+  blocked = threats.total_chance(found)
 
   usual = match kick {
     :penalty => 70

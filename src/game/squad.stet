@@ -9,6 +9,8 @@ pub type Shirt = Int where 1 <= it <= 9
 // Every team has the same ratings, so that only the coaching differs.
 pub data Ratings { passing: Percent, shooting: Percent, tackling: Percent, stamina: Percent }
 
+// A crowded lane's sharing of rolls counts on nobody's tackling being over 90. threats.stet says
+// why, and `stet prove` checks it.
 pub table ratings(shirt: Shirt) -> Ratings {
   1 => Ratings { passing: 60, shooting: 30, tackling: 70, stamina: 100 }
   2 => Ratings { passing: 80, shooting: 50, tackling: 90, stamina: 70 }

@@ -8,6 +8,8 @@ import ./squad { Shirt }
 // A defender who could reach the ball, and how many of the hundred rolls she does so on.
 pub data Threat { shirt: Shirt, cover: Cover, chance: Percent }
 
+// Before you change these, read the notes on `widest_ratio` and `ordinary_skill`. A crowd can only
+// share the rolls if its chances are close, and `stet prove` refuses `to_kick` if they may not be.
 table usual_chance(cover: Cover) -> Percent {
   :in_lane     => 45
   :on_target   => 12
@@ -15,6 +17,7 @@ table usual_chance(cover: Cover) -> Percent {
   :beside_lane => 5
 }
 
+// The defenders who cover this kick's lane, in their order, with chances that fit on the dice.
 pub fn to_kick(ball: Zone, target: Zone, kicker_skill: Percent, defenders: [Seen]) -> List<Threat> {
   require defenders.size <= 5
   claim are_the_threats(result, ball, target, defenders) and fit_the_dice(result, 0)
@@ -25,7 +28,8 @@ pub fn to_kick(ball: Zone, target: Zone, kicker_skill: Percent, defenders: [Seen
     Threat { shirt: defender.shirt, cover, chance }
   })
 
-  prove if kicker_skill > 75 { are_between(found, 1, 50) } else { are_between(found, 2, 100) }
+  // This is why the chances are close, as `share_rolls` needs.
+  prove are_close(found, least: if kicker_skill > ordinary_skill { 1 } else { 2 })
   share_rolls(found)
 }
 
@@ -43,6 +47,13 @@ pub spec fn are_the_threats(found: [Threat], ball: Zone, target: Zone, defenders
         )
       }
     })
+}
+
+// How many rolls these defenders have between them.
+pub fn total_chance(found: [Threat]) -> Int {
+  claim result == rolls_of(found)
+
+  found.sum(threat => Int(threat.chance))
 }
 
 // The defender whose share of the rolls this one falls in.
@@ -78,25 +89,26 @@ pub spec fn fit_the_dice(found: [Threat], other_chance: Int) -> Bool {
 
 // Sharing the rolls in a crowded lane
 
-// Chances that add up to more than 100 become shares of 100, rounded down. The rolls left over go
-// one each to the defenders in order, once any who would have none has had hers.
+// Chances that add up to more than 100 become shares of 100, rounded down. A defender whose share
+// is 0 gets the first of the rolls left over, and the rest go one each to the others in order.
 fn share_rolls(take found: List<Threat>) -> List<Threat> {
-  proved require found.size <= 5 and (are_between(found, 1, 50) or are_between(found, 2, 100))
+  proved require found.size <= 5 and (are_close(found, least: 1) or are_close(found, least: 2))
   claim fit_the_dice(result, 0) and result.size == (old found).size
   claim every i, threat in old found {
     result[i].shirt == threat.shirt and result[i].cover == threat.cover
   }
 
-  total = found.sum(threat => Int(threat.chance))
+  total = total_chance(found)
   if total <= 100 { return found }
 
-  proof leaves_a_roll_each(found, total, if are_between(found, 1, 50) { 1 } else { 2 })
-  var shares = found.map(threat => Threat { ..threat, chance: max(threat.chance * 100 / total, 1) })
-  var spare = 100 - shares.sum(share => Int(share.chance))
+  proof leaves_a_roll_each(found, total, if are_close(found, least: 1) { 1 } else { 2 })
+  var shares = found.map(threat => Threat { ..threat, chance: max(share_of(threat, total), 1) })
+  var spare = 100 - total_chance(shares)
   for i, threat in found {
     invariant spare >= 0 and fit_the_dice(shares, spare)
 
-    if spare > 0 and threat.chance * 100 >= total {
+    has_had_a_spare = share_of(threat, total) == 0
+    if spare > 0 and not has_had_a_spare {
       shares[i].chance += 1
       spare -= 1
     }
@@ -105,15 +117,32 @@ fn share_rolls(take found: List<Threat>) -> List<Threat> {
   shares
 }
 
-spec fn are_between(found: [Threat], least: Int, most: Int) -> Bool {
-  every threat in found { least <= threat.chance <= most }
+// Her share of the hundred rolls, rounded down.
+inline fn share_of(threat: Threat, total: Int) -> Int { threat.chance * 100 / total }
+
+// Rounding down doesn't always leave a roll for each defender whose share is 0. The chances 66, 66,
+// 66, 1 and 1 would need 33 + 33 + 33 + 1 + 1 rolls, which is 101. It does leave enough if no
+// chance is more than this many times another, as `leaves_a_roll_each` proves.
+const widest_ratio = 50
+
+// Over all kickers, a chance can be anything from 1 to 100, which is too wide. But the defenders at
+// one kick all face the same kicker, and by `usual_chance`, `contest` and the ratings:
+// - Up to this skill, even a spent defender beside the lane has 5 * 50 / (50 + 75), which is 2. So
+//   the chances are from 2 to 100.
+// - Above it, even the best tackler in the lane has at most 45 * (50 + 90) / (50 + 76), which
+//   is 50. So they're from 1 to 50.
+const ordinary_skill = 75
+
+// Each chance is from `least` to `widest_ratio` times that.
+spec fn are_close(found: [Threat], least: Int) -> Bool {
+  every threat in found { least <= threat.chance <= widest_ratio * least }
 }
 
-// Among five defenders, none of whom has over 50 times another's chance, rounding down leaves a
-// roll for each who would have none.
+// Among five defenders whose chances are close, rounding down leaves a roll for each who would have
+// none.
 proof fn leaves_a_roll_each(found: [Threat], total: Int, least: Int) {
   require found.size <= 5, total == rolls_of(found), total > 100
-  require 1 <= least <= 2, are_between(found, least, 50 * least)
+  require 1 <= least <= 2, are_close(found, least)
 
   claim found.sum(threat => max(threat.chance * 100 / total, 1)) <= 100
 
@@ -124,11 +153,13 @@ proof fn leaves_a_roll_each(found: [Threat], total: Int, least: Int) {
   prove left_out * (total - 100 * least) < total
 }
 
+// A defender who's left out has a chance of at most 4, since it's under a hundredth of at most 500.
+// That bounds the total, and the second claim bounds the rolls that are handed out.
 proof fn bounds_by_left_out(found: [Threat], total: Int, least: Int) {
-  require 100 < total <= 500, 1 <= least <= 2, are_between(found, least, 50 * least)
+  require 100 < total <= 500, 1 <= least <= 2, are_close(found, least)
 
   spec left_out = found.count(threat => threat.chance * 100 < total)
-  claim rolls_of(found) <= 4 * left_out + 50 * least * (found.size - left_out)
+  claim rolls_of(found) <= 4 * left_out + widest_ratio * least * (found.size - left_out)
   claim total * found.sum(threat => max(threat.chance * 100 / total, 1))
     <= 100 * rolls_of(found) + left_out * (total - 100 * least)
 
