@@ -18,19 +18,9 @@ test "a report has the team's own patterns, as often as a spectator saw them" (
   spectator.audit(films[0].replay, scouted, rival)
   spectator.audit(films[1].replay, rival, scouted)
 
-  own = films.flat_map(film => film.replay.plays.filter(play => play.attacking == film.end))
-  for kind in [Kind.pattern, Kind.broken_off] {
-    var seen = Map<Text, (Int, Int)>()
-    for play in own.filter(it => it.kind == kind) {
-      edit counts = seen.get_or_insert(spectator.notes(play).join(", "), (0, 0))
-      counts.0 += 1
-      counts.1 += play.events.count(it => it.action is :shot(shot) and shot.outcome == :goal)
-    }
-
-    report = habits(films, kind)
-    expect Map.of(report, habit => (script(habit.steps), (habit.times, habit.goals))) == seen
-    expect report.size == seen.size and report.map(habit => -habit.times).is_sorted()
-  }
+  expect habits(films, :pattern) == spectator.habits(films, :pattern)
+  expect habits(films, :broken_off) == spectator.habits(films, :broken_off)
+  expect lanes(films) == spectator.lanes(films) and presses(films) == spectator.presses(films)
 
   for habit in habits(films, :pattern) {
     expect scouted.patterns.any(written => written.steps == habit.steps)
@@ -42,29 +32,7 @@ test "a report has the team's own patterns, as often as a spectator saw them" (
     )
   }
 
-  var lanes_seen = Map<(Zone, Zone), (Int, Int)>()
-  for event in own.flat_map(play => play.events) {
-    :pass(pass) = event.action else continue
-    zones = Map.of(event.positions.attack.players, player => (player.role, player.zone))
-    edit counts = lanes_seen.get_or_insert((zones[pass.from], zones[pass.to]), (0, 0))
-    counts.0 += 1
-    if pass.outcome == :completed { counts.1 += 1 }
-  }
-
-  expect Map.of(lanes(films), lane => ((lane.from, lane.to), (lane.times, lane.completed)))
-    == lanes_seen
-  expect lanes(films).map(lane => -lane.times).is_sorted()
-
-  var presses_seen = Map<Cue, Int>()
-  for play in films.flat_map(film => film.replay.plays.filter(play => play.attacking != film.end)) {
-    for event in play.events {
-      if event.action is :press(press) { presses_seen.increment(press.on) }
-    }
-  }
-
-  expect Map.of(presses(films), pressing => (pressing.on, pressing.times)) == presses_seen
-  expect presses(films).map(pressing => -pressing.times).is_sorted()
-
+  own = films.flat_map(film => film.replay.plays.filter(play => play.attacking == film.end))
   passes = own
     .flat_map(play => play.events)
     .filter_map(it => if it.action is :pass(pass) { pass.outcome } else { none })

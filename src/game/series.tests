@@ -1,13 +1,15 @@
 import ./pattern_names { slowly_named }
 import ./plan { random_plan }
 import ./scouting { Film }
+import ./spectator
 import ./tackling { Card }
 
 expect seeds_from(7, 3) == [7, 8, 9]
 expect seeds_from(u64.max_value() - 99, 100)?.last() == u64.max_value()
 expect seeds_from(u64.max_value() - 98, 100) is none
 
-// Adds up one side's part in some single matches, with every replay at hand.
+// Adds up one side's part in some single matches, with every replay at hand and none of the
+// series' code.
 pub fn added_up(replays: [Replay], end: End, plan: Plan) -> Totals {
   films = replays.map(replay => Film { end, replay })
   var outcomes = List<Text>(), cards = List<Card?>()
@@ -23,10 +25,10 @@ pub fn added_up(replays: [Replay], end: End, plan: Plan) -> Totals {
     shots: outcomes.size,
     fouls: cards.size,
     sent_off: cards.count(it => it is not none and it != :yellow),
-    patterns: slowly_named(scouting.habits(films, :pattern), plan),
-    broken_off: scouting.habits(films, :broken_off),
-    lanes: scouting.lanes(films),
-    presses: scouting.presses(films),
+    patterns: slowly_named(spectator.habits(films, :pattern), plan),
+    broken_off: spectator.habits(films, :broken_off),
+    lanes: spectator.lanes(films),
+    presses: spectator.presses(films),
   }
 }
 

@@ -1,9 +1,12 @@
 // A spectator, who knows both plans and writes down what the players do. She works out from that
-// which kind each play has to be, so she doesn't trust the `kind` that scouting counts by.
-import ./pattern { Pattern, Role }
-import ./plan { Plan }
+// which kind each play has to be, so she doesn't trust the `kind` that scouting counts by. She
+// also counts a team's habits for herself, with none of scouting's code.
+import ./court { Zone }
+import ./pattern { Pattern, Role, steps }
+import ./plan { Cue, Plan }
 import ./positions { Side }
-import ./replay { Play, Replay }
+import ./replay { Kind, Play, Replay }
+import ./scouting { Film, Habit, Lane, Pressing }
 
 // The play's steps in words, without the code that the report uses.
 pub fn notes(play: Play) -> List<Text> {
@@ -98,4 +101,57 @@ fn is_improvised(done: [Text]) -> Bool {
     [dribble, shot] => dribble.ends_with(" carries to c6") and shot.ends_with(" shoots")
     else => false
   }
+}
+
+// Counting
+
+// Each different thing that was seen: the commonest first, and equals in the order of first sight.
+fn commonest_first<T: Equal + Copy>(seen: [T]) -> List<T> {
+  var different = List<T>()
+  for thing in seen { different.push_unique(thing) }
+  different.sorted_by(thing => -seen.count(other => other == thing))
+}
+
+fn attacks(films: [Film]) -> List<Play> {
+  films.flat_map(film => film.replay.plays.filter(play => play.attacking == film.end))
+}
+
+pub fn habits(films: [Film], kind: Kind) -> List<Habit> {
+  tries = attacks(films).filter(play => play.kind == kind).map(play => {
+    goals = play.events.count(it => it.action is :shot(shot) and shot.outcome == :goal)
+    (notes(play).join(","), goals)
+  })
+
+  commonest_first(tries.map(it => it.0)).map(words => {
+    same = tries.filter(it => it.0 == words)
+    Habit { steps: steps(words), times: same.size, goals: same.sum(it => it.1) }
+  })
+}
+
+pub fn lanes(films: [Film]) -> List<Lane> {
+  var tried = List<(Zone, Zone)>(), completed = List<(Zone, Zone)>()
+  for event in attacks(films).flat_map(play => play.events) {
+    :pass(pass) = event.action else continue
+    zones = Map.of(event.positions.attack.players, player => (player.role, player.zone))
+    lane = (zones[pass.from], zones[pass.to])
+    tried.push(lane)
+    if pass.outcome == :completed { completed.push(lane) }
+  }
+
+  commonest_first(tried).map(lane => Lane {
+    from: lane.0,
+    to: lane.1,
+    times: tried.count(it => it == lane),
+    completed: completed.count(it => it == lane),
+  })
+}
+
+pub fn presses(films: [Film]) -> List<Pressing> {
+  defended = films.flat_map(film => film.replay.plays.filter(play => play.attacking != film.end))
+  var cues = List<Cue>()
+  for event in defended.flat_map(play => play.events) {
+    if event.action is :press(press) { cues.push(press.on) }
+  }
+
+  commonest_first(cues).map(on => Pressing { on, times: cues.count(it => it == on) })
 }
