@@ -1,5 +1,6 @@
 // The routes for scouting a team, and for fetching its stand-in.
 import error
+import format { Flat }
 import json { Json }
 import server/http { Request, SignedIn }
 import server/private_rows
@@ -9,7 +10,7 @@ import ./access
 import ./game/pattern_names
 import ./game/plan { Plan }
 import ./game/replay { End, Replay }
-import ./game/scouting { Film, Habit, Lane, Pressing }
+import ./game/scouting { Counts, Film }
 import ./game/stand_in
 import ./league { Fixture }
 import ./state { State, database }
@@ -24,14 +25,8 @@ pub type MatchCount = Int where it >= 1
 // With `last`, only that many of the team's latest matches count.
 pub data Span is http.Query { last: MatchCount? = none }
 
-pub data Report is Json {
-  team: Text,
-  matches: List<Int>,
-  patterns: List<Habit>,
-  broken_off: List<Habit>,
-  lanes: List<Lane>,
-  presses: List<Pressing>,
-}
+// In JSON, the lists in `counts` are fields beside the others.
+pub data Report is Json { team: Text, matches: List<Int>, counts: Flat<Counts> }
 
 fn scout(caller: SignedIn<Text>, request: Request, id: Str, team: Str, span: Span) -> Report {
   database.read(request, state => report_for(state, caller, id, team, span))
@@ -46,22 +41,19 @@ pub fn report_for(state: State, caller: SignedIn<Text>, id: Str, team: Str, span
 }
 
 fn report(team_name: Str, chosen: [(Int, End)], films: [Film], known: Plan?) -> Report {
-  claim pattern_names.differ_only_in_names(result.patterns, scouting.habits(films, :pattern))
-  claim every habit in result.patterns {
+  claim pattern_names.differ_only_in_names(
+    result.counts.value.patterns,
+    scouting.count(films).patterns,
+  )
+  claim every habit in result.counts.value.patterns {
     if known is some(plan) { pattern_names.has_right_name(habit, plan) } else { habit.name is none }
   }
 
-  claim every habit in result.broken_off { habit.name is none }
+  claim every habit in result.counts.value.broken_off { habit.name is none }
 
-  habits = scouting.habits(films, :pattern)
-  Report {
-    team: team_name,
-    matches: chosen.map(((number, _)) => number),
-    patterns: if known is some(plan) { pattern_names.named(habits, plan) } else { habits },
-    broken_off: scouting.habits(films, :broken_off),
-    lanes: scouting.lanes(films),
-    presses: scouting.presses(films),
-  }
+  var counts = scouting.count(films)
+  if known is some(plan) { counts.patterns = pattern_names.named(counts.patterns, plan) }
+  Report { team: team_name, matches: chosen.map(((number, _)) => number), counts: Flat(counts) }
 }
 
 pub data StandIn is Json { team: Text, matches: List<Int>, plan: Plan }

@@ -72,7 +72,7 @@ fn outings(film: Film) -> List<Outing> {
 fn script(steps: [pattern.Step]) -> List<Text> { steps.map(step => "{step}") }
 
 fn patterns_in(films: [Film], seen: [Outing]) -> List<Pattern> {
-  counted = scouting.habits(films, :pattern).first_items(12).map(habit => {
+  counted = scouting.count(films).patterns.first_items(12).map(habit => {
     its = seen.filter(it => it.script == script(habit.steps))
     (Steps(habit.steps), its.size, its.all(it => it.was_on_the_break))
   })
@@ -173,7 +173,7 @@ pub fn stand_in(films: [Film]) -> Plan? {
     defend: defend[i],
   })
 
-  press = scouting.presses(films).map(it => {
+  press = scouting.count(films).presses.map(it => {
     Trigger { on: it.on, up_to_row: Row(press_rows(all, it.on).max() else panic("it was seen")) }
   })
 

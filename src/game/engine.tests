@@ -131,7 +131,7 @@ test "a team that never presses still wins the ball at c1, and isn't shown press
   matches = total_of(shielding_at_c1(), Plan { ..house_plan(), press: [] }, played => {
     defended = events_in_attack(played, :home)
     expect not defended.any(event => event.action is :press(_))
-    expect scouting.presses([Film { end: :away, replay: played }]).is_empty()
+    expect scouting.count([Film { end: :away, replay: played }]).presses.is_empty()
     if defended.any(is_tackle_on_fixo_at_c1) { 1 } else { 0 }
   })
 

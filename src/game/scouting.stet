@@ -1,4 +1,5 @@
 // A team's habits, counted from replays. No plan comes in here, so a count can't show one.
+import json { Json }
 import ./court { Zone }
 import ./pattern { Label, Step }
 import ./plan { Cue }
@@ -10,19 +11,48 @@ pub data Film { end: End, replay: Replay }
 // A habit is counted without a name. Only `pattern_names.named` gives it one.
 pub data Habit { name: Label? = none, steps: List<Step>, times: Int, goals: Int }
 
-// The sequences of steps that the team played in this kind of play, commonest first.
-pub fn habits(films: [Film], kind: Kind) -> List<Habit> {
-  claim every habit in result {
+// The zones have the scouted team's names.
+pub data Lane { from: Zone, to: Zone, times: Int, completed: Int }
+
+// What set off some of the team's presses.
+pub data Pressing { on: Cue, times: Int }
+
+// All that scouting says of a team, in a report or in a series. Each list has the commonest first,
+// and equals in the order that they were first seen.
+pub data Counts is Json {
+  patterns: List<Habit>,
+  broken_off: List<Habit>,
+  lanes: List<Lane>,
+  presses: List<Pressing>,
+}
+
+pub fn count(films: [Film]) -> Counts {
+  claim lists_exactly(result.patterns, films, :pattern)
+  claim lists_exactly(result.broken_off, films, :broken_off)
+
+  var notebook = Notebook()
+  for done, film in films {
+    invariant every steps: List<Step> {
+      notebook.times(:pattern, steps) == times_played(films[..done], :pattern, steps)
+        and notebook.times(:broken_off, steps) == times_played(films[..done], :broken_off, steps)
+    }
+
+    notebook.watch(film.replay, film.end)
+  }
+
+  notebook.counts()
+}
+
+// Each sequence that was played is there once, with its exact count and no name, and no other is.
+spec fn lists_exactly(habits: [Habit], films: [Film], kind: Kind) -> Bool {
+  (every habit in habits {
     habit.times >= 1
       and habit.times == times_played(films, kind, habit.steps)
       and habit.name is none
-  }
-
-  claim every steps: List<Step> {
-    result.count(habit => habit.steps == steps) == min(times_played(films, kind, steps), 1)
-  }
-
-  tally(sightings(films, kind))
+  })
+    and every steps: List<Step> {
+      habits.count(habit => habit.steps == steps) == min(times_played(films, kind, steps), 1)
+    }
 }
 
 pub spec fn times_played(films: [Film], kind: Kind, steps: [Step]) -> Int {
@@ -35,71 +65,101 @@ pub spec fn times_in(plays: [Play], end: End, kind: Kind, steps: [Step]) -> Int 
   )
 }
 
-data Sighting { steps: List<Step>, is_goal: Bool }
+// The counts so far, not yet in order. It takes a match at a time, so a series needn't keep its
+// replays.
+pub type Notebook {
+  patterns: List<Habit>,
+  broken_off: List<Habit>,
+  lanes: Map<(Zone, Zone), Lane>,
+  presses: Map<Cue, Pressing>,
+}
+  claim is_tally(@patterns) and is_tally(@broken_off)
 
-spec fn times_seen(seen: [Sighting], steps: [Step]) -> Int { seen.count(it => it.steps == steps) }
-
-fn sightings(films: [Film], kind: Kind) -> List<Sighting> {
-  claim every steps: List<Step> {
-    times_seen(result, steps) == times_played(films, kind, steps)
-  }
-
-  var seen = List<Sighting>()
-  for film in films { seen.append(sightings_in(film.replay.plays, film.end, kind)) }
-
-  seen
+pub fn Notebook.new() -> Notebook {
+  Notebook { patterns: [], broken_off: [], lanes: Map(), presses: Map() }
 }
 
-fn sightings_in(plays: [Play], end: End, kind: Kind) -> List<Sighting> {
-  claim every steps: List<Step> {
-    times_seen(result, steps) == times_in(plays, end, kind, steps)
-  }
-
-  var seen = List<Sighting>()
-  for play in plays {
-    if play.attacking != end or play.kind != kind { continue }
-    is_goal = play.events.any(event => event.action.is_goal())
-    seen.push(Sighting { steps: steps_in(play.events), is_goal })
-  }
-
-  seen
+// How often the team has been seen to play these steps in this kind of play.
+pub spec fn Notebook.times(self, kind: Kind, steps: [Step]) -> Int {
+  times_listed(if kind == :pattern { @patterns } else { @broken_off }, steps)
 }
 
-fn tally(seen: [Sighting]) -> List<Habit> {
-  claim every habit in result {
-    habit.times >= 1 and habit.times == times_seen(seen, habit.steps) and habit.name is none
-  }
-
+pub fn Notebook.watch(edit self, played: Replay, end: End) {
   claim every steps: List<Step> {
-    result.count(habit => habit.steps == steps) == min(times_seen(seen, steps), 1)
+    @times(:pattern, steps)
+        == (old self).times(:pattern, steps) + times_in(played.plays, end, :pattern, steps)
+      and @times(:broken_off, steps)
+        == (old self).times(:broken_off, steps) + times_in(played.plays, end, :broken_off, steps)
   }
 
-  var found = List<Habit>()
-  for done, sighting in seen {
-    // Each sequence of steps that has been seen so far has just one entry.
-    invariant every steps: List<Step> {
-      found.count(habit => habit.steps == steps) == min(times_seen(seen[..done], steps), 1)
+  count_habits(edit @patterns, played.plays, end, :pattern)
+  count_habits(edit @broken_off, played.plays, end, :broken_off)
+  count_lanes(edit @lanes, played.plays, end)
+  count_presses(edit @presses, played.plays, end)
+}
+
+pub fn Notebook.counts(self) -> Counts {
+  claim is_tally(result.patterns) and is_tally(result.broken_off)
+  claim every steps: List<Step> {
+    times_listed(result.patterns, steps) == @times(:pattern, steps)
+      and times_listed(result.broken_off, steps) == @times(:broken_off, steps)
+  }
+
+  Counts {
+    patterns: @patterns.sorted_by(habit => -habit.times),
+    broken_off: @broken_off.sorted_by(habit => -habit.times),
+    lanes: @lanes.values().sorted_by(lane => -lane.times),
+    presses: @presses.values().sorted_by(pressing => -pressing.times),
+  }
+}
+
+spec fn times_listed(habits: [Habit], steps: [Step]) -> Int {
+  habits.sum(habit => if habit.steps == steps { habit.times } else { 0 })
+}
+
+// Each sequence of steps that has been seen has just one entry, which has all its times.
+spec fn is_tally(habits: [Habit]) -> Bool {
+  (every habit in habits {
+    habit.times >= 1 and habit.times == times_listed(habits, habit.steps) and habit.name is none
+  })
+    and every steps: List<Step> {
+      habits.count(habit => habit.steps == steps) == min(times_listed(habits, steps), 1)
+    }
+}
+
+fn count_habits(edit found: List<Habit>, plays: [Play], end: End, kind: Kind) {
+  proved require is_tally(found)
+  claim is_tally(found)
+  claim every steps: List<Step> {
+    times_listed(found, steps) == times_listed(old found, steps) + times_in(plays, end, kind, steps)
+  }
+
+  for done, play in plays {
+    invariant is_tally(found) and every steps: List<Step> {
+      times_listed(found, steps)
+        == times_listed(old found, steps) + times_in(plays[..done], end, kind, steps)
     }
 
-    if found.any(habit => habit.steps == sighting.steps) { continue }
-    found.push(Habit {
-      steps: sighting.steps,
-      times: seen.count(it => it.steps == sighting.steps),
-      goals: seen.count(it => it.steps == sighting.steps and it.is_goal),
-    })
+    if play.attacking != end or play.kind != kind { continue }
+    is_goal = play.events.any(event => event.action.is_goal())
+    count_once(edit found, steps_in(play.events), goals: if is_goal { 1 } else { 0 })
   }
-
-  found.sorted_by(habit => -habit.times)
 }
 
-// The zones have the scouted team's names.
-pub data Lane { from: Zone, to: Zone, times: Int, completed: Int }
+fn count_once(edit found: List<Habit>, played: [Step], goals: Int) {
+  proved require is_tally(found)
+  claim is_tally(found)
+  claim every steps: List<Step> {
+    times_listed(found, steps)
+      == times_listed(old found, steps) + if steps == played { 1 } else { 0 }
+  }
 
-// Every lane that the team passed along, commonest first.
-pub fn lanes(films: [Film]) -> List<Lane> {
-  var found = Map<(Zone, Zone), Lane>()
-  for film in films { count_lanes(edit found, film.replay.plays, film.end) }
-  ranked_lanes(found)
+  if found.find_where(habit => habit.steps == played) is some(at) {
+    found[at].times += 1
+    found[at].goals += goals
+  } else {
+    found.push(Habit { steps: played, times: 1, goals })
+  }
 }
 
 fn count_lanes(edit found: Map<(Zone, Zone), Lane>, plays: [Play], end: End) {
@@ -117,64 +177,12 @@ fn count_lanes(edit found: Map<(Zone, Zone), Lane>, plays: [Play], end: End) {
   }
 }
 
-fn ranked_lanes(found: Map<(Zone, Zone), Lane>) -> List<Lane> {
-  found.values().sorted_by(lane => -lane.times)
-}
-
-pub data Pressing { on: Cue, times: Int }
-
-// What set off the team's presses, commonest first.
-pub fn presses(films: [Film]) -> List<Pressing> {
-  var found = Map<Cue, Int>()
-  for film in films { count_presses(edit found, film.replay.plays, film.end) }
-  ranked_presses(found)
-}
-
-fn count_presses(edit found: Map<Cue, Int>, plays: [Play], end: End) {
+fn count_presses(edit found: Map<Cue, Pressing>, plays: [Play], end: End) {
   for play in plays {
     if play.attacking == end { continue }
     for event in play.events {
-      if event.action is :press(press) { found.increment(press.on) }
+      :press(press) = event.action else continue
+      found.get_or_insert(press.on, Pressing { on: press.on, times: 0 }).times += 1
     }
   }
 }
-
-fn ranked_presses(found: Map<Cue, Int>) -> List<Pressing> {
-  found.map((on, times) => Pressing { on, times }).sorted_by(pressing => -pressing.times)
-}
-
-// Counts the same things a match at a time, for when there are too many replays to keep.
-pub type Notebook {
-  whole: List<Sighting>,
-  partial: List<Sighting>,
-  passes: Map<(Zone, Zone), Lane>,
-  cues: Map<Cue, Int>,
-}
-
-// How often the team has been seen to play these steps in this kind of play.
-pub spec fn Notebook.times(self, kind: Kind, steps: [Step]) -> Int {
-  times_seen(if kind == :pattern { @whole } else { @partial }, steps)
-}
-
-pub fn Notebook.new() -> Notebook {
-  Notebook { whole: [], partial: [], passes: Map(), cues: Map() }
-}
-
-pub fn Notebook.watch(edit self, played: Replay, end: End) {
-  claim every steps: List<Step> {
-    @times(:pattern, steps)
-        == (old self).times(:pattern, steps) + times_in(played.plays, end, :pattern, steps)
-      and @times(:broken_off, steps)
-        == (old self).times(:broken_off, steps) + times_in(played.plays, end, :broken_off, steps)
-  }
-
-  @whole.append(sightings_in(played.plays, end, :pattern))
-  @partial.append(sightings_in(played.plays, end, :broken_off))
-  count_lanes(edit @passes, played.plays, end)
-  count_presses(edit @cues, played.plays, end)
-}
-
-pub fn Notebook.patterns(self) -> List<Habit> { tally(@whole) }
-pub fn Notebook.broken_off(self) -> List<Habit> { tally(@partial) }
-pub fn Notebook.lanes(self) -> List<Lane> { ranked_lanes(@passes) }
-pub fn Notebook.presses(self) -> List<Pressing> { ranked_presses(@cues) }

@@ -1,27 +1,20 @@
 // Plays the same two plans on a run of seeds, and adds the matches up.
+import format { Flat }
 import json { Json }
 import ./engine
 import ./pattern_names
 import ./pattern { Step }
 import ./plan { Plan }
 import ./replay { Action, End, Kind, Play, Replay }
-import ./scouting { Habit, Lane, Notebook, Pressing }
+import ./scouting { Counts, Habit, Notebook }
 
 pub type Length = Int where 1 <= it <= 100
 
 pub data Score { home_goals: Int, away_goals: Int }
 
-// One side's totals. `fouls` are those that it committed.
-pub data Totals {
-  goals: Int,
-  shots: Int,
-  fouls: Int,
-  sent_off: Int,
-  patterns: List<Habit>,
-  broken_off: List<Habit>,
-  lanes: List<Lane>,
-  presses: List<Pressing>,
-}
+// One side's totals. `fouls` are those that it committed. In JSON, the lists in `counts` are fields
+// beside the others.
+pub data Totals { goals: Int, shots: Int, fouls: Int, sent_off: Int, counts: Flat<Counts> }
 
 // `won`, `drawn` and `lost` are for the home side.
 pub data Series { scores: List<Score>, won: Int, drawn: Int, lost: Int, home: Totals, away: Totals }
@@ -56,12 +49,13 @@ pub fn play(home: Plan, away: Plan, seeds: [u64]) -> Series {
   claim adds_up(result.home, singles, :home) and adds_up(result.away, singles, :away)
   claim is_named_from(result.home, home) and is_named_from(result.away, away)
 
-  var scores = List<Score>(), ours = Counter(), theirs = Counter()
+  var scores = List<Score>(), ours = RunningTotals(), theirs = RunningTotals()
   for done, seed in seeds {
     invariant ours.has_counted(singles[..done], :home)
       and theirs.has_counted(singles[..done], :away)
 
     played = engine.play(home, away, seed)
+    prove singles[..done + 1] == singles[..done] + [played]  // It's the next single practice.
     scores.push(Score { home_goals: played.goals(:home), away_goals: played.goals(:away) })
     ours.add(played, :home)
     theirs.add(played, :away)
@@ -81,13 +75,13 @@ spec fn adds_up(totals: Totals, singles: [Replay], end: End) -> Bool {
   totals.shots == singles.sum(it => shots_by(end, it.plays))
     and totals.fouls == singles.sum(it => fouls_by(end, it.plays))
     and totals.sent_off == singles.sum(it => dismissals_of(end, it.plays))
-    and lists_exactly(totals.patterns, singles, end, :pattern)
-    and lists_exactly(totals.broken_off, singles, end, :broken_off)
+    and lists_exactly(totals.counts.value.patterns, singles, end, :pattern)
+    and lists_exactly(totals.counts.value.broken_off, singles, end, :broken_off)
 }
 
 spec fn is_named_from(totals: Totals, plan: Plan) -> Bool {
-  totals.patterns.all(habit => pattern_names.has_right_name(habit, plan))
-    and totals.broken_off.all(habit => habit.name is none)
+  totals.counts.value.patterns.all(habit => pattern_names.has_right_name(habit, plan))
+    and totals.counts.value.broken_off.all(habit => habit.name is none)
 }
 
 // Each sequence that was played is there once, with its exact count, and no other is.
@@ -129,13 +123,13 @@ spec fn dismissals_of(end: End, plays: [Play]) -> Int {
 }
 
 // What has been counted of one side so far.
-type Counter { shots: Int, fouls: Int, sent_off: Int, notebook: Notebook }
+type RunningTotals { shots: Int, fouls: Int, sent_off: Int, notebook: Notebook }
 
-fn Counter.new() -> Counter {
-  Counter { shots: 0, fouls: 0, sent_off: 0, notebook: Notebook() }
+fn RunningTotals.new() -> RunningTotals {
+  RunningTotals { shots: 0, fouls: 0, sent_off: 0, notebook: Notebook() }
 }
 
-spec fn Counter.has_counted(self, singles: [Replay], end: End) -> Bool {
+spec fn RunningTotals.has_counted(self, singles: [Replay], end: End) -> Bool {
   @shots == singles.sum(it => shots_by(end, it.plays))
     and @fouls == singles.sum(it => fouls_by(end, it.plays))
     and @sent_off == singles.sum(it => dismissals_of(end, it.plays))
@@ -145,7 +139,7 @@ spec fn Counter.has_counted(self, singles: [Replay], end: End) -> Bool {
     }
 }
 
-fn Counter.add(edit self, played: Replay, end: End) {
+fn RunningTotals.add(edit self, played: Replay, end: End) {
   claim @shots == old @shots + shots_by(end, played.plays)
   claim @fouls == old @fouls + fouls_by(end, played.plays)
   claim @sent_off == old @sent_off + dismissals_of(end, played.plays)
@@ -166,15 +160,8 @@ fn is_sending_off(action: Action) -> Bool {
   action is :foul(foul) and foul.card is some(:second_yellow | :red)
 }
 
-fn Counter.totals(self, plan: Plan, goals: Int) -> Totals {
-  Totals {
-    goals,
-    shots: @shots,
-    fouls: @fouls,
-    sent_off: @sent_off,
-    patterns: pattern_names.named(@notebook.patterns(), plan),
-    broken_off: @notebook.broken_off(),
-    lanes: @notebook.lanes(),
-    presses: @notebook.presses(),
-  }
+fn RunningTotals.totals(self, plan: Plan, goals: Int) -> Totals {
+  var counts = @notebook.counts()
+  counts.patterns = pattern_names.named(counts.patterns, plan)
+  Totals { goals, shots: @shots, fouls: @fouls, sent_off: @sent_off, counts: Flat(counts) }
 }

@@ -11,7 +11,7 @@ expect seeds_from(u64.max_value() - 98, 100) is none
 // Adds up one side's part in some single matches, with every replay at hand and none of the
 // series' code.
 pub fn added_up(replays: [Replay], end: End, plan: Plan) -> Totals {
-  films = replays.map(replay => Film { end, replay })
+  counts = spectator.count(replays.map(replay => Film { end, replay }))
   var outcomes = List<Text>(), cards = List<Card?>()
   for play in replays.flat_map(it => it.plays) {
     for event in play.events {
@@ -25,10 +25,7 @@ pub fn added_up(replays: [Replay], end: End, plan: Plan) -> Totals {
     shots: outcomes.size,
     fouls: cards.size,
     sent_off: cards.count(it => it is not none and it != :yellow),
-    patterns: slowly_named(spectator.habits(films, :pattern), plan),
-    broken_off: spectator.habits(films, :broken_off),
-    lanes: spectator.lanes(films),
-    presses: spectator.presses(films),
+    counts: Flat(Counts { ..counts, patterns: slowly_named(counts.patterns, plan) }),
   }
 }
 

@@ -6,7 +6,7 @@ import ./pattern { Pattern, Role, steps }
 import ./plan { Cue, Plan }
 import ./positions { Side }
 import ./replay { Kind, Play, Replay }
-import ./scouting { Film, Habit, Lane, Pressing }
+import ./scouting { Counts, Film, Habit, Lane, Pressing }
 
 // The play's steps in words, without the code that the report uses.
 pub fn notes(play: Play) -> List<Text> {
@@ -105,6 +105,15 @@ fn is_improvised(done: [Text]) -> Bool {
 
 // Counting
 
+pub fn count(films: [Film]) -> Counts {
+  Counts {
+    patterns: habits(films, :pattern),
+    broken_off: habits(films, :broken_off),
+    lanes: lanes(films),
+    presses: presses(films),
+  }
+}
+
 // Each different thing that was seen: the commonest first, and equals in the order of first sight.
 fn commonest_first<T: Equal + Copy>(seen: [T]) -> List<T> {
   var different = List<T>()
@@ -116,7 +125,7 @@ fn attacks(films: [Film]) -> List<Play> {
   films.flat_map(film => film.replay.plays.filter(play => play.attacking == film.end))
 }
 
-pub fn habits(films: [Film], kind: Kind) -> List<Habit> {
+fn habits(films: [Film], kind: Kind) -> List<Habit> {
   tries = attacks(films).filter(play => play.kind == kind).map(play => {
     goals = play.events.count(it => it.action is :shot(shot) and shot.outcome == :goal)
     (notes(play).join(","), goals)
@@ -128,7 +137,7 @@ pub fn habits(films: [Film], kind: Kind) -> List<Habit> {
   })
 }
 
-pub fn lanes(films: [Film]) -> List<Lane> {
+fn lanes(films: [Film]) -> List<Lane> {
   var tried = List<(Zone, Zone)>(), completed = List<(Zone, Zone)>()
   for event in attacks(films).flat_map(play => play.events) {
     :pass(pass) = event.action else continue
@@ -146,7 +155,7 @@ pub fn lanes(films: [Film]) -> List<Lane> {
   })
 }
 
-pub fn presses(films: [Film]) -> List<Pressing> {
+fn presses(films: [Film]) -> List<Pressing> {
   defended = films.flat_map(film => film.replay.plays.filter(play => play.attacking != film.end))
   var cues = List<Cue>()
   for event in defended.flat_map(play => play.events) {

@@ -4,7 +4,7 @@ import ./court { Row }
 import ./pattern { Pattern, Step, Steps, Weight }
 import ./plan { Cue, Patterns, Plan, Trigger, Triggers }
 import ./replay { Event, Play, steps_in }
-import ./scouting { Film, Habit }
+import ./scouting { Film, Habit, Pressing }
 import ./seen_posts
 
 const most_patterns = 12
@@ -18,8 +18,9 @@ pub fn build(films: [Film]) -> Plan? {
     }
   }
 
-  habits = scouting.habits(films, :pattern)
-  patterns = try Patterns.of(weighed(habits.first_items(most_patterns), ordinary_steps(films)))
+  counts = scouting.count(films)
+  commonest = counts.patterns.first_items(most_patterns)
+  patterns = try Patterns.of(weighed(commonest, ordinary_steps(films)))
   ordinary = patterns.filter(it => not it.counter).map(it => copy it.steps[..])
 
   // Replays don't record these two.
@@ -27,7 +28,7 @@ pub fn build(films: [Film]) -> Plan? {
   Plan {
     posts: seen_posts.posts(films, ordinary),
     patterns,
-    press: Triggers(triggers(films)),
+    press: Triggers(triggers(counts.presses, films)),
     tackling,
     rotate_below,
   }
@@ -78,9 +79,9 @@ fn may_be_counter(play: Play, earlier_plays: [Play]) -> Bool {
 // The press
 
 // Replays don't record whose lane was cut.
-fn triggers(films: [Film]) -> List<Trigger> {
+fn triggers(presses: [Pressing], films: [Film]) -> List<Trigger> {
   rows = furthest_rows(films)
-  scouting.presses(films).map(pressing => Trigger { on: pressing.on, up_to_row: rows[pressing.on] })
+  presses.map(pressing => Trigger { on: pressing.on, up_to_row: rows[pressing.on] })
 }
 
 // How far from the team's goal the ball has been when a press began, for each cue.

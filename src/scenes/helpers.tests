@@ -9,7 +9,7 @@ import ../game/court { zone }
 import ../game/pattern { Pattern, Steps, steps }
 import ../game/plan { Plan, Post, Posts, Trigger, house_plan }
 import ../game/replay { Replay }
-import ../game/scouting { Habit, Lane, Pressing }
+import ../game/scouting { Counts }
 import ../league { Result, Round }
 import ../state { State, database }
 import ../team_names { Name }
@@ -142,12 +142,8 @@ pub fn matches_played(coach: TestClient, path: Str) -> Int {
 
 // Reports
 
-pub data Counts is Json {
-  patterns: List<Habit>,
-  broken_off: List<Habit>,
-  lanes: List<Lane>,
-  presses: List<Pressing>,
-}
+// The four lists in a scouting report.
+pub fn counts_in(report: Reply) -> Counts { json.decode<Counts>(report.body) }
 
 pub fn plan_in(reply: Reply) -> Plan { json.decode_strict<Plan>(reply.json_at("plan")) }
 

@@ -63,7 +63,7 @@ test "plans that are sent around kick-off count just if they were saved before i
     played = replay_of(bo, path, 1)
     used = List.filled_by(2, i => {
       (began, status, ended) = replies[i]
-      habits = scouting.habits([Film { end: End.all[i], replay: played }], :pattern)
+      habits = scouting.count([Film { end: End.all[i], replay: played }]).patterns
       was_used = habits.any(habit => habit.steps == steps(one_two))
       expect status == 204 or (status == 409 and ended >= kick_off and not was_used)
       if ended < kick_off { expect was_used }

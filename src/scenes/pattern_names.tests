@@ -8,7 +8,7 @@ import ../game/scouting { Habit }
 import ../game/series { Series }
 import ../main { with_server }
 import ./helpers {
-  Counts, Practice, fast_break, found_league, path_of, practise, save_plan, secret, sign_up,
+  counts_in, Practice, fast_break, found_league, path_of, practise, save_plan, secret, sign_up,
   start_derby, start_simorgh, team_path, wing_run,
 }
 
@@ -20,9 +20,9 @@ test "a series names both sides' patterns, even the house's" with scenarios {
   with_server(() => {
     asked = Practice { plan: house_plan(), seed: 7, matches: 3 }
     sent = json.decode<Series>(practise(sign_up("ann"), "series", asked).body)
-    expect names_and_times(sent.home.patterns)
+    expect names_and_times(sent.home.counts.value.patterns)
       == [("Break", 117), ("Into the pivot", 19), ("Down the line", 16), ("Lay-off", 7)]
-    expect names_and_times(sent.away.patterns)
+    expect names_and_times(sent.away.counts.value.patterns)
       == [("Break", 93), ("Into the pivot", 33), ("Down the line", 7), ("Lay-off", 5)]
   })
 }
@@ -46,7 +46,7 @@ test "patterns with the same steps share an entry, and an unnamed one has no nam
   with_server(() => {
     asked = Practice { plan: plan_with_repeats(), seed: 1, matches: 5 }
     reply = practise(sign_up("ann"), "series", asked)
-    habits = json.decode<Series>(reply.body).home.patterns
+    habits = json.decode<Series>(reply.body).home.counts.value.patterns
     expect habits.map(it => it.steps) == [steps(fast_break), steps(wing_run), steps(secret)]
     expect names_and_times(habits) == [("Quick", 210), (none, 46), ("پرواز", 29)]
     expect not reply.json_at("home.patterns.1").contains("name")
@@ -57,8 +57,10 @@ test "each side of a series is named from its own plan" with scenarios {
   with_server(() => {
     asked = Practice { plan: house_plan(), opponent: plan_with_repeats(), seed: 1, matches: 5 }
     Series { home, away, .. } = json.decode<Series>(practise(sign_up("ann"), "series", asked).body)
-    expect home.patterns.first_where(it => it.steps == steps(fast_break))?.name == "Break"
-    expect away.patterns.first_where(it => it.steps == steps(fast_break))?.name == "Quick"
+    expect home.counts.value.patterns.first_where(it => it.steps == steps(fast_break))?.name
+      == "Break"
+    expect away.counts.value.patterns.first_where(it => it.steps == steps(fast_break))?.name
+      == "Quick"
   })
 }
 
@@ -69,8 +71,8 @@ test "a try that's broken off has no name, even if its steps are all of a named 
     plan = plan_naming([("Short", short), ("Long", secret)])
     reply = practise(sign_up("ann"), "series", Practice { plan, seed: 1, matches: 5 })
     home = json.decode<Series>(reply.body).home
-    expect names_and_times(home.patterns) == [("Short", 193), ("Long", 152)]
-    expect home.broken_off.first_where(it => it.steps == steps(short))?.times == 51
+    expect names_and_times(home.counts.value.patterns) == [("Short", 193), ("Long", 152)]
+    expect home.counts.value.broken_off.first_where(it => it.steps == steps(short))?.times == 51
     expect not reply.json_at("home.broken_off").contains("name")
   })
 }
@@ -78,7 +80,7 @@ test "a try that's broken off has no name, even if its steps are all of a named 
 // In a scouting report
 
 fn name_in(report: Reply, script: Str) -> Label? {
-  habits = json.decode<Counts>(report.body).patterns
+  habits = counts_in(report).patterns
   (habits.first_where(it => it.steps == steps(script)) else panic("it was played")).name
 }
 
@@ -116,7 +118,7 @@ test "a report takes no name from another league, or for steps that were changed
     save_names(ann, path_of(found_league(ann)), [("Elsewhere", secret)])
 
     report = ann.get("{team_path(ann, path)}/scouting")
-    expect json.decode<Counts>(report.body).broken_off.any(it => it.steps == steps(short))
+    expect counts_in(report).broken_off.any(it => it.steps == steps(short))
     expect report.int_at("patterns.size") == 2 and not report.body.contains(`"name"`)
   })
 }

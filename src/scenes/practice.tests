@@ -95,11 +95,11 @@ test "a series gives each score, and both sides' totals" with scenarios {
     expect scores.map(it => (it.home_goals, it.away_goals)) == [(4, 5), (4, 4), (4, 4)]
     expect (won, drawn, lost) == (0, 2, 1)
     expect (home.goals, home.shots, home.fouls, home.sent_off) == (12, 173, 18, 1)
-    expect home.patterns[0]
+    expect home.counts.value.patterns[0]
       == Habit { name: "Break", steps: steps(fast_break), times: 117, goals: 6 }
-    expect home.presses == [Pressing { on: :back_pass, times: 10 }]
+    expect home.counts.value.presses == [Pressing { on: :back_pass, times: 10 }]
     expect (away.goals, away.shots, away.fouls, away.sent_off) == (13, 152, 20, 1)
-    expect away.presses.sum(it => it.times) == 14
+    expect away.counts.value.presses.sum(it => it.times) == 14
   })
 }
 

@@ -5,9 +5,10 @@ import ../game/pattern { Pattern, Steps, steps }
 import ../game/plan { Plan, playing_only, random_plan }
 import ../game/referee
 import ../game/scouting { Film }
+import ../game/spectator
 import ../main { with_server }
 import ./helpers {
-  Counts, Practice, fast_break, found_league, one_two, path_of, plan_in, practise, replay_of,
+  counts_in, Practice, fast_break, found_league, one_two, path_of, plan_in, practise, replay_of,
   save_plan, secret, sign_up, simorghs_plan, start_derby, start_season, start_simorgh, team_path,
   wing_run,
 }
@@ -62,12 +63,7 @@ test "each team plays by its own coach's plan for that league, and is scouted fr
     films = [Film { end: :home, replay: first }, Film { end: :away, replay: second }]
     report = bo.get("{team_path(ann, path)}/scouting")
     expect report.text_at("team") == "ann's team" and report.json_at("matches") == "[1,2]"
-    expect json.decode<Counts>(report.body) == Counts {
-      patterns: scouting.habits(films, :pattern),
-      broken_off: scouting.habits(films, :broken_off),
-      lanes: scouting.lanes(films),
-      presses: scouting.presses(films),
-    }
+    expect counts_in(report) == spectator.count(films)
 
     listed = bo.get("{path}/matches")
     expect listed.int_at("matches.size") == 2
@@ -111,7 +107,7 @@ test "a stand-in has what the team did on court" with scenarios {
       Pattern { name: "", weight: 10, counter: true, steps: Steps(steps(fast_break)) },
     ]
 
-    report = json.decode<Counts>(ann.get("{team_path(ann, path)}/scouting").body)
+    report = counts_in(ann.get("{team_path(ann, path)}/scouting"))
     expect built.patterns.map(it => copy it.steps[..]) == report.patterns.map(it => it.steps)
 
     posts = [built.posts.fixo, built.posts.left, built.posts.right, built.posts.pivot]
