@@ -55,7 +55,7 @@ pub fn Seat.require_organiser(self) {
 // The coach of a team that this seat may take out of the league: its own, or before the season any
 // other, if it's the organiser's.
 pub fn Seat.coach_to_remove(self, user_id: Str, team_id: Str) -> Text {
-  team = error.found(@league.teams.first_where(it => it.id == team_id))
+  team = error.found(@league.find_team(team_id))
   if team.coach is some(coach) and (coach == user_id or @league.may_expel(user_id)) { return coach }
   fail error.forbidden(
     "Only the organiser removes another's team, and only before the season.",

@@ -38,8 +38,17 @@ pub fn League.team_of(self, coach: Str) -> Team? {
   @teams.first_where(team => team.coach is some(id) and id == coach)
 }
 
+// The team's place in the joining order, from 0.
+pub fn League.place_of(self, team_id: Str) -> Size? {
+  @teams.find_where(team => team.id == team_id)
+}
+
+// For an id that a caller sent.
+pub fn League.find_team(self, id: Str) -> Team? { @teams[try @place_of(id)] }
+
+// For an id from one of the league's fixtures.
 pub fn League.team(self, id: Str) -> Team {
-  @teams.first_where(team => team.id == id) else panic("a fixture's teams are in its league")
+  @find_team(id) else panic("a fixture's teams are in its league")
 }
 
 pub fn League.next_round(self) -> Round? {

@@ -102,8 +102,7 @@ pub fn commentary_for(state: State, coach: Str, id: Str, number: Int) -> Text {
 }
 
 fn club(league: League, team_id: Str) -> Club {
-  place = league.teams.find_where(team => team.id == team_id)
-    else panic("a fixture's teams are in its league")
+  place = league.place_of(team_id) else panic("a fixture's teams are in its league")
   Club { name: league.teams[place].name, place }
 }
 

@@ -12,7 +12,7 @@ import ./game/plan { Plan }
 import ./game/replay { End, Replay }
 import ./game/scouting { Counts, Film }
 import ./game/stand_in
-import ./league { Fixture }
+import ./league { Fixture, Team }
 import ./state { State, database }
 
 pub fn add_routes(edit router: http.Router<Text>) {
@@ -33,27 +33,22 @@ fn scout(caller: SignedIn<Text>, request: Request, id: Str, team: Str, span: Spa
 }
 
 pub fn report_for(state: State, caller: SignedIn<Text>, id: Str, team: Str, span: Span) -> Report {
-  seat = access.seat(state, caller.id, id)
-  scouted = error.found(seat.league.teams.first_where(it => it.id == team))
-  chosen = latest_matches(state.fixtures, id, team, span)
-  known = access.known_plan(state, caller, id, scouted)
-  report(scouted.name, chosen, films_of(state.replays, id, chosen), known)
+  footage = footage_for(state, caller.id, id, team, span)
+  report(footage, access.known_plan(state, caller, id, footage.team))
 }
 
-fn report(team_name: Str, chosen: [(Int, End)], films: [Film], known: Plan?) -> Report {
-  claim pattern_names.differ_only_in_names(
-    result.counts.value.patterns,
-    scouting.count(films).patterns,
-  )
-  claim every habit in result.counts.value.patterns {
+fn report(footage: Footage, known: Plan?) -> Report {
+  spec listed = result.counts.value
+  claim pattern_names.differ_only_in_names(listed.patterns, scouting.count(footage.films).patterns)
+  claim every habit in listed.patterns {
     if known is some(plan) { pattern_names.has_right_name(habit, plan) } else { habit.name is none }
   }
 
-  claim every habit in result.counts.value.broken_off { habit.name is none }
+  claim every habit in listed.broken_off { habit.name is none }
 
-  var counts = scouting.count(films)
+  var counts = scouting.count(footage.films)
   if known is some(plan) { counts.patterns = pattern_names.named(counts.patterns, plan) }
-  Report { team: team_name, matches: chosen.map(((number, _)) => number), counts: Flat(counts) }
+  Report { team: footage.team.name, matches: footage.matches, counts: Flat(counts) }
 }
 
 pub data StandIn is Json { team: Text, matches: List<Int>, plan: Plan }
@@ -72,18 +67,30 @@ fn show_stand_in(
 }
 
 pub fn stand_in_for(state: State, coach: Str, id: Str, team: Str, span: Span) -> StandIn {
-  seat = access.seat(state, coach, id)
-  scouted = error.found(seat.league.teams.first_where(it => it.id == team))
-  chosen = latest_matches(state.fixtures, id, team, span)
-  stand_in_of(scouted.name, chosen, films_of(state.replays, id, chosen)) else fail error.conflict(
+  stand_in_of(footage_for(state, coach, id, team, span)) else fail error.conflict(
     "Too little of this team's play has been seen to make a plan of.",
     code: "too_little_seen",
   )
 }
 
-fn stand_in_of(team_name: Str, chosen: [(Int, End)], films: [Film]) -> StandIn? {
-  plan = try stand_in.build(films)
-  StandIn { team: team_name, matches: chosen.map(((number, _)) => number), plan }
+fn stand_in_of(footage: Footage) -> StandIn? {
+  plan = try stand_in.build(footage.films)
+  StandIn { team: footage.team.name, matches: footage.matches, plan }
+}
+
+// What both routes work from
+
+// A team, and the numbers and films of the matches that were asked for, oldest first. It has
+// nothing of any plan.
+data Footage { team: Team, matches: List<Int>, films: List<Film> }
+
+// A match that a team played, and its end in that match.
+data Appearance { number: Int, end: End }
+
+fn footage_for(state: State, coach: Str, id: Str, team_id: Str, span: Span) -> Footage {
+  team = error.found(access.seat(state, coach, id).league.find_team(team_id))
+  chosen = latest_matches(state.fixtures, id, team_id, span)
+  Footage { team, matches: chosen.map(it => it.number), films: films_of(state.replays, id, chosen) }
 }
 
 fn latest_matches(
@@ -91,28 +98,28 @@ fn latest_matches(
   league_id: Str,
   team: Str,
   span: Span,
-) -> List<(Int, End)> {
+) -> List<Appearance> {
   played = matches_played(fixtures.all().under(league_id).to_list(), team)
   copy played.last_items(span.last else played.size)
 }
 
-// Each match's number, and the end that the team played at, oldest first.
-fn matches_played(fixtures: [((Text, Int), Fixture)], team: Str) -> List<(Int, End)> {
+// The oldest is first.
+fn matches_played(fixtures: [((Text, Int), Fixture)], team: Str) -> List<Appearance> {
   // Each of the team's matches that has a result is there once, with its own end, and no other is.
   claim every number: Int {
-    result.count(it => it.0 == number and it.1 == :home) == fixtures.count(
+    result.count(it => it.number == number and it.end == :home) == fixtures.count(
       ((key, it)) => key.1 == number and it.result is not none and it.home == team
     )
-      and result.count(it => it.0 == number and it.1 == :away) == fixtures.count(
+      and result.count(it => it.number == number and it.end == :away) == fixtures.count(
         ((key, it)) => key.1 == number and it.result is not none and it.away == team
       )
   }
 
-  var found = List<(Int, End)>()
+  var found = List<Appearance>()
   for ((_, number), fixture) in fixtures {
     if fixture.result is none { continue }
-    if fixture.home == team { found.push((number, :home)) }
-    if fixture.away == team { found.push((number, :away)) }
+    if fixture.home == team { found.push(Appearance { number, end: :home }) }
+    if fixture.away == team { found.push(Appearance { number, end: :away }) }
   }
 
   found
@@ -121,23 +128,28 @@ fn matches_played(fixtures: [((Text, Int), Fixture)], team: Str) -> List<(Int, E
 fn films_of(
   replays: store.Table<(Text, Int), Replay, store.OnDisk>,
   league_id: Str,
-  chosen: [(Int, End)],
+  chosen: [Appearance],
 ) -> List<Film> {
   claim result == saved_films(replays, league_id, chosen)
 
-  chosen.map(((number, end)) => {
-    Film { end, replay: replays.get((league_id, number)) else panic("a result has its replay") }
+  chosen.map(it => Film {
+    end: it.end,
+    replay: replays.get((league_id, it.number)) else panic("a result has its replay"),
   })
 }
 
+// This never runs. It's here for the proofs in privacy.stet, which compare a reply before and after
+// a rival changes her plan. `films_of` reads the disk, and without its claim the prover can't tell
+// that the same rows give the same films both times. It's opaque because those proofs need no more
+// than that. The empty replay only fills in where `films_of` would have panicked.
 spec fn saved_films(
   replays: store.Table<(Text, Int), Replay, store.OnDisk>,
   league_id: Str,
-  chosen: [(Int, End)],
+  chosen: [Appearance],
 ) -> [Film] {
   opaque
-  chosen.map(((number, end)) => Film {
-    end,
-    replay: replays.row((league_id, number)) else Replay { plays: [] },
+  chosen.map(it => Film {
+    end: it.end,
+    replay: replays.row((league_id, it.number)) else Replay { plays: [] },
   })
 }
