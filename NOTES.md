@@ -2,46 +2,43 @@
 
 ## Rules that must always hold
 1. Each pass is judged from where the defenders really stand at that moment.
-2. A team never has more players on court than it's allowed, and a player who was sent off never
-   comes back.
+2. A team never has more players on court than it's allowed, which is five, less one for each
+   sending-off that's still being served. A player who was sent off never comes back.
 3. A scouting report has only patterns that were really played, with exact counts of how often.
 4. Nobody else can read or change my plan. Rivals see only what my team did on court.
 5. Each fixture is played once, with the plans as they stood at kick-off, and its result never
    changes. The one exception is a plan whose coach has since deleted her account.
-6. Nobody outside my league can see anything of it.
+6. Nobody outside my league can see anything of it, so only its coaches watch and scout its teams.
 7. A team that has had the ball for 30 seconds is never left alone with it: a defender is on the
    ball, or is heading for it.
 8. No new team's name is blank to the eye, or the same as another's in its league by the comparison
    in README.md.
-9. Every saved league, result and replay reads as it did before an upgrade.
+9. Every saved league, result and replay reads as it did before an upgrade. A saved name stays, and
+   its league goes on working, even where a new one would be refused.
 10. A stand-in comes only from what the team did on court in its matches. It has only patterns that
     were really played, and nobody's saved plan can change it.
 11. A stand-in is always a plan that a practice accepts, just as it's returned.
 12. Every number in a series is exactly what its single practices add up to.
-13. A pattern's name is shown only beside exactly the steps that it was given to.
-14. Patterns' names change no count, and the order of no list.
-15. Every chance that a new match shows, at a pass or a shot, is exactly the number of rolls on which
+13. A pattern's name is shown only beside exactly the steps that it was given to. Names change no
+    count, and the order of no list.
+14. Every chance that a new match shows, at a pass or a shot, is exactly the number of rolls on which
     that thing happens, and every defender who's listed has at least one.
 
 ## Other rules
 Leagues
 - A league has up to 12 teams, a coach has one team in it, and she can be in up to 10 leagues.
-- "House Five" is kept for the house. It joins under that name even beside a saved team whose name
+- The house's name is "House Five". It joins under that name even beside a saved team whose name
   reads the same.
-- Names that are already saved stay, even where a new one would be refused, and their leagues go on
-  working.
 - The blank hieroglyphs U+13441 and U+13442 don't count as a name's letter.
-- Only a league's own coaches may watch its matches and scout its teams. They get in by an
-  invitation code.
 - The organiser is the coach who has been in the league longest.
 - A league is one season, and nobody joins once it has started. The first kick-off is within a year,
   and is rounded down to the millisecond.
 - Every team plays every other at home and away. The house makes up an odd number of teams.
 - A win is three points and a draw one. Ties go by goal difference, goals, and then joining order.
-- A coach who has written no plan plays by the house plan. So does a team whose coach left
-  mid-season or deleted her account, from then on. A deleted account's plan goes at once, so it
-  doesn't play even a round that has kicked off and is overdue.
-- When a coach leaves before the season, her team goes too, and the invitation is replaced.
+- When a coach leaves a league or deletes her account, her plan is deleted. Before the season her
+  team goes too, and the invitation is replaced. After that her team plays on by the house plan.
+- An account can be deleted at any time, and its plan goes at once. So it doesn't play even a round
+  that has kicked off and is overdue.
 - Once a coach has left a league or been removed, repeating any earlier write of hers under its
   `idempotency-key` gets 409 `already_done`, and isn't done again.
 - When its last coach leaves, a league is deleted, with its results and replays.
@@ -54,19 +51,15 @@ Matches
   covers one zone in a beat. If her energy is 35 or more, she covers two in a pattern's run, or when
   she's the one in a press who chases the ball or closes the lane.
 - The keeper stays at c1, can cut out passes, and is never tackled. Patterns leave her out.
-- When the defenders' chances at a pass or a shot add up to more than 100, each gets her share of
-  the 100 rolls, in proportion and rounded down. The rolls left over go one each to the defenders in
-  the order listed, but first to any whose share is 0, so that rule 15 holds.
-- A pass's `stray_chance` is never more than the rolls that the defenders leave.
+- In a crowded lane, the shares of the 100 rolls are rounded down. The rolls left over go one each
+  to the defenders in the order listed, but first to any whose share is 0, so that rule 14 holds.
+- The lowest rolls go to the defenders in that order, and the next to a stray ball or a goal.
 - A foul in b8, c8, d8 or c7 is a penalty. Otherwise a team's sixth foul of a half, and each later
   one, is a ten-metre kick. A free kick from row 6 on is shot at goal. The player who was fouled
   takes it, or her substitute does.
-- A team is allowed five players, less one for each sending-off that's still being served.
 - A red card or a second yellow leaves that role empty for two minutes, or until the team concedes
-  while it's outnumbered. A goal ends only the oldest penalty. Someone from the bench then comes on
-  at once, even if the ball is in play. Cards don't carry over to the next match.
-- After a team's fifth sending-off nobody is left on the bench to fill the gap, so it stays short to
-  the end of the match.
+  while it's outnumbered. A goal ends only the oldest penalty. If there's a substitute, she then
+  comes on at once, even if the ball is in play. Cards don't carry over to the next match.
 - A team that's down to three players doesn't tackle, so it never has fewer.
 - A pattern isn't drawn while one of its roles is empty. With none left, the team dribbles and
   shoots, which isn't scouted as a pattern.
@@ -79,29 +72,16 @@ Matches
 - The defender who goes to the ball then is whoever is nearest in that beat, or the lowest shirt of
   those who are equally near. It isn't a press: it has no extra effort or better tackling, and
   replays and scouting don't count it. While a press is on, the defenders move as the press says.
-- There's no time limit on the ball, so a long pattern may still be finished. Sitting on the ball
-  has no further rule, because a rival can answer it by where she defends.
+
+Scouting
 - A pattern has been played when every step was carried out, even if the last pass was cut out or
   the shot missed. One that stopped earlier is reported in `broken_off`, as far as it got. That goes
   by the pattern that was drawn, even if those steps are all of a shorter one. So rivals can tell
   that more was planned, though not what.
-- A try that's stopped before its first step is finished isn't counted, since nothing of the pattern
-  was seen.
 - The pass that gets the ball to a pattern's starter counts in `lanes`, and not in the pattern.
 
-Patterns' names
-- An entry of `patterns` has the name, as it was typed, of the plan's first pattern that has exactly
-  those steps and a name that isn't empty. A name of only spaces isn't empty. With no such pattern
-  it has no `name` field, and an entry of `broken_off` never has one.
-- Each side of a series is named from the plan that it played with.
-- A coach's report on her own team is named from her plan as it stands now, whichever matches it
-  covers. A report on a team with no coach is named from the house plan, which is no secret.
-- A report on another coach's team has no patterns' names, by rule 4. That holds even if she plays
-  by the house plan, since they'd show that she does.
-
 Stand-ins
-- The patterns are the first 12 in the scouting report, in its order, with empty names. If none of
-  those is an ordinary pattern, the reply is 409 `too_little_seen`.
+- The patterns are the first 12 in the scouting report, in its order, with empty names.
 - One is a counter if, every time it was played whole, it was the first pattern (whole or broken
   off) in a spell on the ball that an outfield player won in play, with no foul before it. She wins
   it by a tackle, or by cutting out a pass or blocking a shot. Half time ends a spell.
