@@ -38,12 +38,13 @@ fn starters_in(film: Film) -> Map<Role, OutfieldShirt> {
 }
 
 fn deputies_in(films: [Film], starters: [OutfieldShirt]) -> Map<Role, OutfieldShirt> {
-  var events = Map<(Role, Int), Int>()
+  // By role and shirt. It's added to for every player in every event, so a Map would be slow.
+  var events: [[Int; 10]; 5] = [[0; 10]; 5]
   for film in films {
     for play in film.replay.plays {
       for event in play.events {
         for player in side_of(film, play, event).players {
-          events.increment((player.role, player.shirt))
+          events[Int(player.role)][player.shirt] += 1
         }
       }
     }
@@ -53,7 +54,7 @@ fn deputies_in(films: [Film], starters: [OutfieldShirt]) -> Map<Role, OutfieldSh
   bench = List.filled_by(8, i => OutfieldShirt(i + 2)).filter(shirt => not starters.has(shirt))
   var free = pattern.outfield.flat_map(role => bench.map(shirt => (role, shirt)))
   var deputies = Map<Role, OutfieldShirt>()
-  while free.max_by(((role, shirt)) => events.get((role, shirt)) else 0) is some((role, shirt)) {
+  while free.max_by(((role, shirt)) => events[Int(role)][shirt]) is some((role, shirt)) {
     deputies[role] = shirt
     free.retain(pair => pair.0 != role and pair.1 != shirt)
   }
