@@ -134,12 +134,7 @@ fn count_habits(edit found: List<Habit>, plays: [Play], end: End, kind: Kind) {
     times_listed(found, steps) == times_listed(old found, steps) + times_in(plays, end, kind, steps)
   }
 
-  for done, play in plays {
-    invariant is_tally(found) and every steps: List<Step> {
-      times_listed(found, steps)
-        == times_listed(old found, steps) + times_in(plays[..done], end, kind, steps)
-    }
-
+  for play in plays {
     if play.attacking != end or play.kind != kind { continue }
     is_goal = play.events.any(event => event.action.is_goal())
     count_once(edit found, steps_in(play.events), goals: if is_goal { 1 } else { 0 })
